@@ -1,0 +1,18 @@
+# Notes
+
+## Open questions
+- **How small can the per-key fingerprint be?** SPEC.md asks for small checksums, and says that
+  interleaving different keys never changes the per-key one. One polynomial for each bucket would be
+  small, but it changes when two keys of one bucket are interleaved, which is a false alarm. So a
+  tally keeps a polynomial for each distinct key for as long as it can be joined, and only its
+  summary has a fixed size. A caller with too many keys can turn that off. The tally then has a
+  fixed size too, and a comparison gives no answer on key order.
+
+## Rules that must always hold
+1. Equal streams match, wherever they were cut into chunks.
+2. Reordering my records never changes the contents fingerprint.
+3. Interleaving different keys never changes the per-key fingerprint, even if they share a bucket.
+4. A reported difference is real, and so is the trouble in each bucket that it names.
+5. A match is only ever called probable.
+6. An accident, such as a record that's lost, repeated, changed or moved, is noticed, and its bucket
+   is named, unless two 61-bit fingerprints collide by chance.
