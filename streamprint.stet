@@ -5,6 +5,8 @@
 
 pub module
 
+part comparison
+
 import ./polynomial { Count, Polynomial }
 import ./record as records
 import ./residue { Residue }

@@ -1,0 +1,54 @@
+import streamprint { Comparison, DifferentBucketCounts, Record, Tally, compare }
+
+fn compared(a: [(u64, u64)], b: [(u64, u64)]) -> Comparison {
+  var first = Tally.new(), second = Tally.new()
+  for (key, hash) in a { first.add(Record { key, hash }) }
+  for (key, hash) in b { second.add(Record { key, hash }) }
+  compare(first.summary(), second.summary())
+}
+
+test "a match is only called probable" {
+  expect "{compared([], [])}" == "contents and order probably match"
+  expect "{compared([(1, 5), (2, 6)], [(1, 5), (2, 6)])}" == "contents and order probably match"
+}
+
+test "a lost record's bucket is named" {
+  expect "{compared([(1, 5), (2, 6)], [(1, 5)])}"
+    == "contents differ in bucket {streamprint.bucket_of(2)}"
+}
+
+test "a swap changes only the order" {
+  expect "{compared([(1, 5), (2, 6)], [(2, 6), (1, 5)])}"
+    == "order differs; contents probably match"
+  expect "{compared([(1, 5), (1, 6)], [(1, 6), (1, 5)])}"
+    == "order differs in bucket {streamprint.bucket_of(1)}; contents probably match"
+}
+
+test "a long list of buckets is cut short in the text" {
+  many = List.filled_by(10_000, n => (u64(n), u64(0)))
+  expect "{compared(many, [])}"
+    == "contents differ in buckets 0, 1, 2, 3, 4, 5, 6, 7, 8, 9 and 246 more"
+}
+
+test "changes that would cancel out in a plain sum or xor are noticed" {
+  expect compared([(1, 1), (1, 4)], [(1, 2), (1, 3)]).contents is :differs(_)
+  expect compared([(1, 7), (1, 7)], [(1, 9), (1, 9)]).contents is :differs(_)
+  expect compared([(1, 5), (2, 6)], [(1, 6), (2, 5)]).contents is :differs(_)
+  expect compared([(1, 0)], [(1, (1 << 61) - 1)]).contents is :differs(_)
+  expect compared([(0, 0)], []).contents is :differs(_)
+}
+
+// Any polynomial modulo 2^64 gives these two the same value.
+test "a Thue-Morse sequence is told from its complement" {
+  sequence = List.filled_by(2048, n => (u64(1), u64(u64(n).count_ones() % 2)))
+  comparison = compared(sequence, sequence.map(((key, hash)) => (key, 1 - hash)))
+  expect comparison.contents == :probably_same
+  expect comparison.order is :differs(_)
+}
+
+test "summaries with different buckets aren't compared" {
+  expect compare(Tally.new(4).summary(), Tally.new(8).summary()) fails DifferentBucketCounts {
+    first: 4,
+    second: 8,
+  }
+}

@@ -1,0 +1,115 @@
+// Checks comparisons against a model that keeps both streams whole. All that the model takes from
+// the package is which bucket a key is in.
+
+import streamprint { Comparison, Finding, Record, Summary, Tally }
+
+fn sorted(stream: [Record]) -> List<Record> {
+  stream.sorted_by(record => (record.key, record.hash))
+}
+
+fn expected_finding(
+  a: [Record],
+  b: [Record],
+  bucket_count: Int,
+  same: fn([Record], [Record]) -> Bool,
+) -> Finding {
+  if same(a, b) { return :probably_same }
+
+  var buckets = List<Size>()
+  for bucket in 0..bucket_count {
+    in_a = a.filter(record => streamprint.bucket_of(record.key, bucket_count) == bucket)
+    in_b = b.filter(record => streamprint.bucket_of(record.key, bucket_count) == bucket)
+    if not same(in_a, in_b) { buckets.push(bucket) }
+  }
+
+  :differs(buckets)
+}
+
+fn expected(a: [Record], b: [Record], bucket_count: Int) -> Comparison {
+  Comparison {
+    contents: expected_finding(a, b, bucket_count, (x, y) => sorted(x) == sorted(y)),
+    order: expected_finding(a, b, bucket_count, (x, y) => x == y),
+  }
+}
+
+fn summary_of(stream: [Record], bucket_count: Int, chunk_size: Int) -> Summary {
+  var whole = Tally.new(bucket_count)
+  for chunk in stream.chunks(chunk_size) {
+    var tally = Tally.new(bucket_count)
+    tally.add_all(chunk)
+    whole.join(tally)
+  }
+
+  whole.summary()
+}
+
+// Few keys and hashes, so that records often repeat, and keys often share a bucket.
+type Small = u8 where it < 6
+type Positive = Int where 1 <= it <= 8
+
+type Accident =
+  | lose(u8)
+  | repeat(u8)
+  | change(u8, Small)
+  | rekey(u8, Small)
+  | swap(u8, u8)
+  | move_to_end(u8)
+
+fn after_accidents(stream: [Record], accidents: [Accident]) -> List<Record> {
+  var out = copy stream
+  for accident in accidents {
+    size = out.size
+    if size == 0 { break }
+    match accident {
+      :lose(at) => _ = out.remove(Int(at) % size)
+      :repeat(at) => out.push(out[Int(at) % size])
+      :change(at, hash) => out[Int(at) % size].hash = hash
+      :rekey(at, key) => out[Int(at) % size].key = key
+      :swap(at, other) => out.swap(Int(at) % size, Int(other) % size)
+      :move_to_end(at) => {
+        moved = out.remove(Int(at) % size)
+        out.push(moved)
+      }
+    }
+  }
+
+  out
+}
+
+test "a copy with accidents gets the model's answer" (
+  pairs: List<(Small, Small)>,
+  accidents: List<Accident>,
+  bucket_count: Positive,
+  chunk_sizes: (Positive, Positive),
+) {
+  source = pairs.map(((key, hash)) => Record { key, hash })
+  source_summary = summary_of(source, bucket_count, chunk_sizes.0)
+  for count in 0..=accidents.size {
+    copied = after_accidents(source, accidents[..count])
+    expect streamprint.compare(source_summary, summary_of(copied, bucket_count, chunk_sizes.1))
+      == expected(source, copied, bucket_count)
+  }
+}
+
+test "any two streams get the model's answer" (a: List<Record>, b: List<Record>) {
+  expect streamprint.compare(summary_of(a, 5, 3), summary_of(b, 5, 2)) == expected(a, b, 5)
+}
+
+test "every pair of streams of up to three records gets the model's answer" {
+  // Keys 0 and 1 share a bucket, and key 2 is in the other.
+  expect [u64(0), 1, 2].map(key => streamprint.bucket_of(key, 2)) == [0, 0, 1]
+  alphabet = [(0, 0), (0, 1), (1, 0), (2, 0)].map(((key, hash)) => {
+    Record { key: u64(key), hash: u64(hash) }
+  })
+
+  var streams: List<List<Record>> = [[]]
+  for at in 0..1 + 4 + 16 {
+    for record in alphabet { streams.push(streams[at] + [record]) }
+  }
+
+  for a in streams {
+    for b in streams {
+      expect streamprint.compare(summary_of(a, 2, 3), summary_of(b, 2, 1)) == expected(a, b, 2)
+    }
+  }
+}
