@@ -1,0 +1,55 @@
+import ./polynomial { Polynomial }
+
+type Step = add(u8, Residue) | join(List<(u8, Residue)>)
+
+fn KeyTable.expect_to_hold(self, model: Map<u64, Polynomial>) {
+  expect @size == model.size and @slots.count(slot => not slot.is_vacant()) == model.size
+  for key, order in model { expect @get(key) == order }
+}
+
+fn add_to_model(edit model: Map<u64, Polynomial>, key: u64, weight: Residue) {
+  model[key] = (model.get(key) else Polynomial {}).extended(weight)
+}
+
+test "it behaves like a Map" (steps: List<Step>, other_key: u64) {
+  var table = KeyTable.new(), model = Map<u64, Polynomial>()
+  for step in steps {
+    match step {
+      :add(key, weight) => {
+        table.add(key, weight)
+        add_to_model(edit model, key, weight)
+      }
+      :join(chunk) => {
+        var next = KeyTable.new()
+        for (key, weight) in chunk {
+          next.add(key, weight)
+          add_to_model(edit model, key, weight)
+        }
+
+        table.join(next)
+      }
+    }
+
+    table.expect_to_hold(model)
+    expect table.get(other_key) == (model.get(other_key) else Polynomial {})
+  }
+}
+
+test "keys that all start at the last slot wrap around, and survive growth" {
+  var table = KeyTable.new(), model = Map<u64, Polynomial>()
+  for n in 0..10_000 {
+    if home(u64(n), 256) != 255 { continue }
+    table.add(u64(n), 7)
+    add_to_model(edit model, u64(n), 7)
+    table.expect_to_hold(model)
+  }
+
+  expect table.size > 16
+}
+
+test "joining the same keys again takes no more room" {
+  var table = KeyTable.new(), chunk = KeyTable.new()
+  for n in 0..1024 { chunk.add(u64(n), 7) }
+  for _ in 0..3 { table.join(chunk) }
+  expect table.size == 1024 and table.slots.size == chunk.slots.size
+}
