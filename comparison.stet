@@ -11,6 +11,10 @@ pub data Comparison {
   // Whether the streams have the same records, as many times each, in any order.
   contents: Finding,
 
+  // Whether each key has the same records in the same order, however the keys are interleaved. It's
+  // none unless both tallies tracked key order.
+  key_order: Finding?,
+
   // Whether they have the same records in the same order. If the records of each bucket are in
   // order, and just the buckets are interleaved differently, this differs and lists no bucket.
   order: Finding,
@@ -36,6 +40,11 @@ pub fn compare(a: Summary, b: Summary) -> Comparison fails DifferentBucketCounts
 
   Comparison {
     contents: finding(changed),
+    key_order: if a.key_order is some(first) and b.key_order is some(second) {
+      finding(buckets_where(count, at => first[at] != second[at]))
+    } else {
+      none
+    },
     order: if a.order != b.order { :differs(reordered) } else { finding(reordered) },
   }
 }
@@ -62,9 +71,11 @@ Comparison is Shown {
   fn text(self) -> Text {
     if @contents is :differs(buckets) { return "contents differ{place(buckets)}" }
 
-    match @order {
-      :differs(buckets) => "order differs{place(buckets)}; contents probably match"
-      :probably_same => "contents and order probably match"
+    match (@key_order, @order) {
+      (some(:differs(buckets)), _) => "key order differs{place(buckets)}; contents probably match"
+      (some(:probably_same), :differs(_)) => "order differs; contents and key order probably match"
+      (none, :differs(buckets)) => "order differs{place(buckets)}; contents probably match"
+      (_, :probably_same) => "contents and order probably match"
     }
   }
 }

@@ -4,7 +4,7 @@
 // fetched ahead of time, which is about three times as fast once the table outgrows the cache.
 
 import ./polynomial { Polynomial }
-import ./record as records
+import ./record as records { BucketCount }
 import ./residue { Residue }
 
 // A key, and the fingerprint of its records. A slot with no records is vacant.
@@ -57,6 +57,20 @@ pub fn KeyTable.join(edit self, next: KeyTable) {
     at = probe(@slots, slot.key)
     @store(at, Slot { key: slot.key, order: @slots[at].order.joined(slot.order) })
   }
+}
+
+// Adds up the keys' polynomials in each bucket. A sum doesn't depend on how keys were interleaved.
+pub fn KeyTable.bucket_sums(self, bucket_count: BucketCount) -> List<Residue> {
+  claim result.size == bucket_count
+
+  var sums: List<Residue> = List.filled(bucket_count, 0)
+  for slot in @slots {
+    if slot.is_vacant() { continue }
+    at = records.bucket_of(slot.key, bucket_count)
+    sums[at] = residue.add(sums[at], slot.order.value)
+  }
+
+  sums
 }
 
 inline fn KeyTable.store(edit self, at: Size, slot: Slot) {

@@ -29,6 +29,22 @@ test "tallies with different buckets aren't joined" {
   expect tally.summary() == before
 }
 
+test "a join never drops the key order of one side" {
+  tracks = each(false, true)
+  var tally = Tally.new(3, tracks), next = Tally.new(3, not tracks)
+  next.add(Record { key: 3, hash: 4 })
+  before = tally.summary()
+  expect tally.join(next) fails :different_key_tracking
+  expect tally.summary() == before
+}
+
+test "a long batch is the same as its records one by one" {
+  stream = List.filled_by(1000, n => Record { key: u64(n * n % 301), hash: u64(n) })
+  var tally = Tally.new(3)
+  for record in stream { tally.add(record) }
+  expect tally_of(stream).summary() == tally.summary()
+}
+
 test "a join is refused once the records can't be counted" {
   // Doubling and adding one, 63 times over, makes a stream of 2^63 - 1 records.
   record = Record { key: 1, hash: 2 }

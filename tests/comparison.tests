@@ -1,7 +1,7 @@
 import streamprint { Comparison, DifferentBucketCounts, Record, Tally, compare }
 
-fn compared(a: [(u64, u64)], b: [(u64, u64)]) -> Comparison {
-  var first = Tally.new(), second = Tally.new()
+fn compared(a: [(u64, u64)], b: [(u64, u64)], start: Tally = Tally.new()) -> Comparison {
+  var first = copy start, second = copy start
   for (key, hash) in a { first.add(Record { key, hash }) }
   for (key, hash) in b { second.add(Record { key, hash }) }
   compare(first.summary(), second.summary())
@@ -17,10 +17,27 @@ test "a lost record's bucket is named" {
     == "contents differ in bucket {streamprint.bucket_of(2)}"
 }
 
-test "a swap changes only the order" {
-  expect "{compared([(1, 5), (2, 6)], [(2, 6), (1, 5)])}"
-    == "order differs; contents probably match"
+test "a swap within a key changes the key order" {
   expect "{compared([(1, 5), (1, 6)], [(1, 6), (1, 5)])}"
+    == "key order differs in bucket {streamprint.bucket_of(1)}; contents probably match"
+}
+
+test "a swap of two keys doesn't, even in one bucket" {
+  expect "{compared([(1, 5), (2, 6)], [(2, 6), (1, 5)], Tally.new(each(1, 256)))}"
+    == "order differs; contents and key order probably match"
+}
+
+test "opposite swaps in two keys of a bucket don't cancel out" {
+  comparison =
+    compared([(1, 5), (1, 6), (2, 6), (2, 5)], [(1, 6), (1, 5), (2, 5), (2, 6)], Tally.new(1))
+  expect comparison.key_order == :differs([0])
+}
+
+test "nothing is said of key order if it wasn't tracked" {
+  start = Tally.new(tracks_key_order: false)
+  expect "{compared([(1, 5), (2, 6)], [(2, 6), (1, 5)], start)}"
+    == "order differs; contents probably match"
+  expect "{compared([(1, 5), (1, 6)], [(1, 6), (1, 5)], start)}"
     == "order differs in bucket {streamprint.bucket_of(1)}; contents probably match"
 }
 

@@ -7,6 +7,12 @@ fn sorted(stream: [Record]) -> List<Record> {
   stream.sorted_by(record => (record.key, record.hash))
 }
 
+fn same_within_each_key(a: [Record], b: [Record]) -> Bool {
+  (a + b).all(
+    one => a.filter(other => other.key == one.key) == b.filter(other => other.key == one.key)
+  )
+}
+
 fn expected_finding(
   a: [Record],
   b: [Record],
@@ -28,14 +34,20 @@ fn expected_finding(
 fn expected(a: [Record], b: [Record], bucket_count: Int) -> Comparison {
   Comparison {
     contents: expected_finding(a, b, bucket_count, (x, y) => sorted(x) == sorted(y)),
+    key_order: expected_finding(a, b, bucket_count, same_within_each_key),
     order: expected_finding(a, b, bucket_count, (x, y) => x == y),
   }
 }
 
-fn summary_of(stream: [Record], bucket_count: Int, chunk_size: Int) -> Summary {
-  var whole = Tally.new(bucket_count)
+fn summary_of(
+  stream: [Record],
+  bucket_count: Int,
+  chunk_size: Int,
+  tracks_keys: Bool = true,
+) -> Summary {
+  var whole = Tally.new(bucket_count, tracks_keys)
   for chunk in stream.chunks(chunk_size) {
-    var tally = Tally.new(bucket_count)
+    var tally = Tally.new(bucket_count, tracks_keys)
     tally.add_all(chunk)
     whole.join(tally)
   }
@@ -89,6 +101,44 @@ test "a copy with accidents gets the model's answer" (
     expect streamprint.compare(source_summary, summary_of(copied, bucket_count, chunk_sizes.1))
       == expected(source, copied, bucket_count)
   }
+}
+
+test "interleaving keys never changes the key order" (
+  pairs: List<(Small, Small)>,
+  turns: List<Small>,
+  bucket_count: Positive,
+  chunk_size: Positive,
+) {
+  source = pairs.map(((key, hash)) => Record { key, hash })
+
+  // On its turn, a key sends its oldest waiting record.
+  var waiting = copy source, copied = List<Record>()
+  for key in turns {
+    if waiting.find_where(record => record.key == key) is some(at) {
+      copied.push(waiting.remove(at))
+    }
+  }
+
+  copied.append(waiting)
+  comparison = streamprint.compare(
+    summary_of(source, bucket_count, chunk_size),
+    summary_of(copied, bucket_count, 3),
+  )
+
+  expect comparison.contents == :probably_same and comparison.key_order == :probably_same
+  expect comparison == expected(source, copied, bucket_count)
+}
+
+test "a tally that doesn't track keys still gets the other answers" (
+  a: List<(Small, Small)>,
+  b: List<(Small, Small)>,
+) {
+  first = a.map(((key, hash)) => Record { key, hash })
+  second = each(first.reversed(), b.map(((key, hash)) => Record { key, hash }))
+  expect streamprint.compare(
+    summary_of(first, 3, 2, false),
+    summary_of(second, 3, 5, each(false, true)),
+  ) == Comparison { ..expected(first, second, 3), key_order: none }
 }
 
 test "any two streams get the model's answer" (a: List<Record>, b: List<Record>) {
