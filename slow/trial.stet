@@ -1,0 +1,57 @@
+// Times the package on a generated stream, and checks its answers at that size. The source is read
+// in one pass. The copy is read by parallel workers, and has two records of one key swapped.
+
+import parallel
+import splitmix
+import streamprint { Comparison, Finding, Record, Tally }
+
+const batch_size = 4096
+const worker_count = 4
+
+data Stream { size: Int, key_count: u64, has_swap: Bool }
+
+// The first and last records have key 0, so swapping them changes the order within that key.
+fn Stream.record_at(self, position: Int) -> Record {
+  last = @size - 1
+  is_at_end = position == 0 or position == last
+  hash = splitmix.mix(u64(if is_at_end and @has_swap { last - position } else { position }))
+  Record { key: if is_at_end { 0 } else { hash.mul_high(@key_count) }, hash }
+}
+
+fn Stream.tally(self, from: Int, to: Int, tracks_key_order: Bool) -> Tally {
+  var tally = Tally.new(tracks_key_order: tracks_key_order)
+  for start in from..to by batch_size {
+    tally.add_all(List.filled_by(min(batch_size, to - start), at => @record_at(start + at)))
+  }
+
+  tally
+}
+
+pub data WrongAnswer {}
+
+pub fn run(size: Int, key_count: u64, tracks_key_order: Bool) {
+  Console.print(
+    "{size.with_commas()} records, {key_count} keys, key order tracked: {tracks_key_order}"
+  )
+  start = Clock.monotonic()
+  source = Stream { size, key_count, has_swap: false }.tally(0, size, tracks_key_order).summary()
+  middle = Clock.monotonic()
+  Console.print("  one pass: {middle - start}")
+
+  swapped = Stream { size, key_count, has_swap: true }
+  share = size.ceil_div(worker_count)
+  chunks = parallel.filled_by(worker_count, worker => {
+    swapped.tally(worker * share, min((worker + 1) * share, size), tracks_key_order)
+  })
+
+  var copied = Tally.new(tracks_key_order: tracks_key_order)
+  for chunk in take chunks { copied.join(chunk) }
+  comparison = streamprint.compare(source, copied.summary())
+  Console.print("  {worker_count} workers, joined and compared: {Clock.monotonic() - middle}")
+  Console.print("  {comparison}")
+
+  order: Finding = :differs([streamprint.bucket_of(0)])
+  key_order: Finding? = if tracks_key_order { order } else { none }
+  expected = Comparison { contents: :probably_same, key_order, order }
+  if comparison != expected { fail WrongAnswer {} }
+}
