@@ -46,13 +46,13 @@ pub inline fn KeyTable.add(edit self, key: u64, weight: Residue) {
   @store(at, Slot { key, order: @slots[at].order.extended(weight) })
 }
 
-// Adds the keys of the chunk that comes right after this one.
-pub fn KeyTable.join(edit self, next: KeyTable) {
+// Adds the slots of the chunk that comes right after this one.
+pub fn KeyTable.join(edit self, next: [Slot]) {
   // The keys arrive in the order of their slots, so they'd pile up in one long run if the table
   // only grew as they came.
-  @reserve(@size + next.slots.count(slot => not slot.is_vacant() and @get(slot.key).count == 0))
+  @reserve(@size + next.count(slot => not slot.is_vacant() and @get(slot.key).count == 0))
 
-  for slot in next.slots {
+  for slot in next {
     if slot.is_vacant() { continue }
     at = probe(@slots, slot.key)
     @store(at, Slot { key: slot.key, order: @slots[at].order.joined(slot.order) })

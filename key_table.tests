@@ -26,7 +26,7 @@ test "it behaves like a Map" (steps: List<Step>, other_key: u64) {
           add_to_model(edit model, key, weight)
         }
 
-        table.join(next)
+        table.join(next.slots)
       }
     }
 
@@ -50,6 +50,6 @@ test "keys that all start at the last slot wrap around, and survive growth" {
 test "joining the same keys again takes no more room" {
   var table = KeyTable.new(), chunk = KeyTable.new()
   for n in 0..1024 { chunk.add(u64(n), 7) }
-  for _ in 0..3 { table.join(chunk) }
+  for _ in 0..3 { table.join(chunk.slots) }
   expect table.size == 1024 and table.slots.size == chunk.slots.size
 }

@@ -6,7 +6,7 @@
 
 pub module
 
-part comparison
+part comparison, encoding
 
 import ./key_table { KeyTable }
 import ./polynomial { Count, Polynomial }
@@ -98,7 +98,7 @@ pub fn Tally.join(edit self, next: Tally) fails JoinError {
 
   @order = @order.joined(next.order)
   for at, bucket in next.buckets { @buckets[at] = @buckets[at].joined(bucket) }
-  if edit @keys is some(keys) and next.keys is some(next_keys) { keys.join(next_keys) }
+  if edit @keys is some(keys) and next.keys is some(next_keys) { keys.join(next_keys.slots) }
 }
 
 // A stream's finished fingerprints. Its size depends only on the number of buckets.

@@ -59,3 +59,68 @@ test "a join is refused once the records can't be counted" {
   expect tally.join(tally_of([record])) fails :too_many_records
   expect tally.summary() == before
 }
+
+// The bytes in these tests have good checksums, but nothing that `encode` could have written.
+
+fn counting(count: Count) -> Polynomial { Polynomial { count, value: 5 } }
+
+fn decode_tally(total: Count, bucket_counts: [Count], keys: [(u64, Count)]) -> Tally {
+  saved = SavedTally {
+    order: counting(total),
+    buckets: bucket_counts.map(count => Bucket { order: counting(count) }),
+    keys: keys.map(((key, count)) => Slot { key, order: counting(count) }),
+  }
+
+  Tally.decode(with_checksum(bytes.encode(saved), tally_seed))
+}
+
+test "a tally whose counts don't add up is refused" {
+  most = Int.max_value()
+  expect decode_tally(3, [1, 2], [(7, 2), (8, 1)]).record_count() == 3
+  expect decode_tally(0, [], []) fails Unreadable {}
+  expect decode_tally(3, [1, 1], [(7, 3)]) fails Unreadable {}
+  expect decode_tally(3, [3], [(7, 2)]) fails Unreadable {}
+  expect decode_tally(3, [3], [(7, 2), (7, 1)]) fails Unreadable {}
+  expect decode_tally(3, [3], [(7, 3), (8, 0)]) fails Unreadable {}
+  expect decode_tally(0, [most, most, 2], []) fails Unreadable {}
+  expect decode_tally(0, [0], [(7, most), (7, most), (8, 2)]) fails Unreadable {}
+}
+
+test "a summary whose parts don't fit together is refused" {
+  saved = each(
+    SavedSummary { order: counting(0), buckets: [], key_order: none },
+    SavedSummary { order: counting(1), buckets: [Bucket {}], key_order: none },
+    SavedSummary { order: counting(0), buckets: [Bucket {}], key_order: [0, 0] },
+  )
+
+  expect Summary.decode(with_checksum(bytes.encode(saved), summary_seed)) fails Unreadable {}
+}
+
+// These numbers were worked out from the formulas, with big integers in another language. If this
+// test has to change, summaries that were saved earlier will show differences that aren't real.
+test "the fingerprints never change" {
+  tally = tally_of(
+    [
+      Record { key: 0, hash: 10 },
+      Record { key: 2, hash: 20 },
+      Record { key: 1, hash: 30 },
+      Record { key: 0, hash: u64.max_value() },
+    ],
+    2,
+  )
+
+  expect tally.summary() == Summary {
+    order: Polynomial { count: 4, value: 0x0310_f654_ebe5_499f },
+    buckets: [
+      Bucket {
+        contents: 0x0301_65ea_fc02_ecc9,
+        order: Polynomial { count: 3, value: 0x1bff_358d_8bb9_8fea },
+      },
+      Bucket {
+        contents: 0x13c6_f379_347a_8110,
+        order: Polynomial { count: 1, value: 0x13c6_f379_347a_8110 },
+      },
+    ],
+    key_order: [0x0922_905e_78f9_525f, 0x13c6_f379_347a_8110],
+  }
+}

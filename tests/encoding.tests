@@ -1,0 +1,83 @@
+import streamprint { Comparison, Record, Summary, Tally, Unreadable }
+
+fn tally_of(stream: [Record], tracks_key_order: Bool = true) -> Tally {
+  var tally = Tally.new(2, tracks_key_order)
+  tally.add_all(stream)
+  tally
+}
+
+test "tallies that were sent as bytes can be added to and joined" (
+  a: List<Record>,
+  b: List<Record>,
+  tracks_key_order: Bool,
+) {
+  var received = Tally.decode(tally_of(a, tracks_key_order).encode())
+  received.add_all(a)
+  received.join(Tally.decode(tally_of(b, tracks_key_order).encode()))
+  expect received.summary().encode() == tally_of(a + a + b, tracks_key_order).summary().encode()
+}
+
+test "a summary that was sent as bytes compares as it did" (
+  a: List<Record>,
+  b: List<Record>,
+  tracks_key_order: Bool,
+) {
+  sent = tally_of(a, tracks_key_order).summary()
+  received = Summary.decode(sent.encode())
+  other = tally_of(each(a, b, a.reversed())).summary()
+  expect received.record_count() == a.size and received.bucket_count() == 2
+  expect streamprint.compare(received, other) == streamprint.compare(sent, other)
+}
+
+fn sample() -> List<Record> {
+  [
+    Record { key: 0, hash: 10 },
+    Record { key: 2, hash: 20 },
+    Record { key: 1, hash: 30 },
+    Record { key: 0, hash: u64.max_value() },
+  ]
+}
+
+// Returns every copy that has one bit flipped or its end cut off, and one with a byte added.
+fn damaged_copies(encoded: [u8]) -> List<List<u8>> {
+  var copies: List<List<u8>> = [concat([encoded, [u8(0)]])]
+  for at in 0..encoded.size {
+    copies.push(copy encoded[..at])
+    for bit in 0..8 {
+      var flipped = copy encoded
+      flipped[at] ^= u8(1) << bit
+      copies.push(flipped)
+    }
+  }
+
+  copies
+}
+
+test "damage on the way is refused, and not reported as a difference" {
+  tally = tally_of(sample())
+  for encoded in damaged_copies(tally.encode()) { expect Tally.decode(encoded) fails Unreadable {} }
+  for encoded in damaged_copies(tally.summary().encode()) {
+    expect Summary.decode(encoded) fails Unreadable {}
+  }
+}
+
+test "a tally isn't read as a summary, or a summary as a tally" {
+  tally = tally_of(sample(), each(false, true))
+  expect Summary.decode(tally.encode()) fails Unreadable {}
+  expect Tally.decode(tally.summary().encode()) fails Unreadable {}
+}
+
+test "a summary stays small, however many keys there are" {
+  var tally = Tally.new()
+  for n in 0..20_000 { tally.add(Record { key: u64(n), hash: 0 }) }
+  expect tally.summary().encode().size < 12_000
+}
+
+const first_tally: [u8] = embed "golden/tally.bin"
+const first_summary: [u8] = embed "golden/summary.bin"
+
+test "what the first version saved still matches its stream" {
+  saved = each(Summary.decode(first_summary), Tally.decode(first_tally).summary())
+  expect streamprint.compare(saved, tally_of(sample()).summary())
+    == Comparison { contents: :probably_same, key_order: :probably_same, order: :probably_same }
+}
