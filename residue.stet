@@ -29,13 +29,42 @@ pub inline fn multiply_add(a: Residue, b: Residue, c: Residue) -> Residue {
 
 pub fn power(base: Residue, exponent: Int) -> Residue {
   require exponent >= 0
+  claim result == Int(base).power(exponent) % modulus
 
   var product: Residue = 1, square = base, left = exponent
   while left > 0 {
+    invariant left >= 0
+    invariant product * Int(square).power(left) % modulus == Int(base).power(exponent) % modulus
+
+    proof halving_step(product, square, left)
     if left % 2 == 1 { product = multiply_add(product, square, 0) }
     square = multiply_add(square, square, 0)
     left /= 2
   }
 
   product
+}
+
+pub proof fn factor_can_be_reduced(a: Int, b: Int, c: Int) {
+  require a >= 0, b >= 0, c >= 0
+  claim (a % modulus * b + c) % modulus == (a * b + c) % modulus
+
+  prove a * b + c == a % modulus * b + c + a / modulus * b * modulus
+}
+
+proof fn halving_step(product: Int, square: Int, left: Int) {
+  require 0 <= product < modulus, square >= 0, left > 0
+
+  spec next = if left % 2 == 1 { product * square % modulus } else { product }
+  claim next * (square * square % modulus).power(left / 2) % modulus
+    == product * square.power(left) % modulus
+
+  half = (square * square).power(left / 2)
+  power_of_product(square, square, left / 2)
+  power_of_sum(square, left / 2, left / 2)
+  power_of_remainder(square * square, left / 2, modulus)
+  factor_can_be_reduced((square * square % modulus).power(left / 2), next, 0)
+  factor_can_be_reduced(half, next, 0)
+  factor_can_be_reduced(product * square, half, 0)
+  prove square.power(left) == if left % 2 == 1 { square * half } else { half }
 }
