@@ -34,7 +34,7 @@ pub fn Tally.encode(self) -> List<u8> {
 
 pub fn Tally.decode(encoded: [u8]) -> Tally fails Unreadable {
   saved = bytes.try_decode<SavedTally>(checked(encoded, tally_seed)) else fail Unreadable {}
-  if not are_buckets_of(saved.buckets, saved.order) { fail Unreadable {} }
+  if not buckets_add_up(saved.buckets, saved.order) { fail Unreadable {} }
 
   keys: KeyTable? = if saved.keys is some(slots) { table_of(slots, saved.order) } else { none }
   Tally { order: saved.order, buckets: saved.buckets, keys }
@@ -47,7 +47,7 @@ pub fn Summary.encode(self) -> List<u8> {
 
 pub fn Summary.decode(encoded: [u8]) -> Summary fails Unreadable {
   saved = bytes.try_decode<SavedSummary>(checked(encoded, summary_seed)) else fail Unreadable {}
-  if not are_buckets_of(saved.buckets, saved.order) { fail Unreadable {} }
+  if not buckets_add_up(saved.buckets, saved.order) { fail Unreadable {} }
   if saved.key_order is some(sums) and sums.size != saved.buckets.size { fail Unreadable {} }
 
   Summary { order: saved.order, buckets: saved.buckets, key_order: saved.key_order }
@@ -69,7 +69,7 @@ fn checked(encoded: [u8], seed: u64) -> [u8] fails Unreadable {
 
 // A join only checks the total for overflow, so the counts of buckets and keys have to add up to
 // it.
-fn are_buckets_of(buckets: [Bucket], whole: Polynomial) -> Bool {
+fn buckets_add_up(buckets: [Bucket], whole: Polynomial) -> Bool {
   buckets.size >= 1 and buckets.sum(bucket => i128(bucket.order.count)) == whole.count
 }
 

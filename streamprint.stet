@@ -6,12 +6,13 @@
 
 pub module
 
-part comparison, encoding
+part comparison, encoding, proofs/buckets
 
 import ./key_table { KeyTable }
 import ./polynomial { Count, Polynomial }
 import ./record as records
 import ./residue { Residue }
+import ./streams { contents_value, in_bucket, is_order_of }
 
 pub type Record = records.Record
 pub type BucketCount = records.BucketCount
@@ -20,7 +21,7 @@ pub const default_bucket_count: BucketCount = 256
 
 // Returns the bucket that a key's records go in, counting from 0.
 pub fn bucket_of(key: u64, bucket_count: BucketCount = default_bucket_count) -> Size {
-  claim result < bucket_count
+  claim result < bucket_count and result == streams.bucket_for(key, bucket_count)
 
   records.bucket_of(key, bucket_count)
 }
@@ -29,10 +30,14 @@ pub fn bucket_of(key: u64, bucket_count: BucketCount = default_bucket_count) -> 
 data Bucket { contents: Residue = 0, order: Polynomial = Polynomial {} }
 
 inline fn Bucket.extended(self, weight: Residue) -> Bucket {
+  claim result.is_extension(self, weight)
+
   Bucket { contents: residue.add(@contents, weight), order: @order.extended(weight) }
 }
 
 fn Bucket.joined(self, next: Bucket) -> Bucket {
+  claim result.is_join(self, next)
+
   Bucket { contents: residue.add(@contents, next.contents), order: @order.joined(next.order) }
 }
 
@@ -60,6 +65,8 @@ pub fn Tally.new(
   bucket_count: BucketCount = default_bucket_count,
   tracks_key_order: Bool = true,
 ) -> Tally {
+  claim result.describes([])
+
   Tally {
     order: Polynomial {},
     buckets: List.filled(bucket_count, Bucket {}),
@@ -71,6 +78,13 @@ pub fn Tally.record_count(self) -> Int { @order.count }
 
 // Adds the stream's next record.
 pub inline fn Tally.add(edit self, record: Record) {
+  claim every stream: Stream {
+    if (old self).describes(stream.records) { @describes(stream.records + [record]) }
+  } by {
+    streams.order_of_extended(old @order, @order, stream.records, record)
+    buckets_of_extended(old @buckets, @buckets, stream.records, record)
+  }
+
   weight = records.weight(record)
   at = records.bucket_of(record.key, @buckets.size)
   @order = @order.extended(weight)
@@ -83,22 +97,64 @@ const lookahead = 16
 
 // Adds the stream's next records, in order. With many keys, this is faster than calling `add`.
 pub fn Tally.add_all(edit self, batch: [Record]) {
+  claim every stream: Stream {
+    if (old self).describes(stream.records) { @describes(stream.records + batch) }
+  }
+
   for at, record in batch {
+    invariant every stream: Stream {
+      if (old self).describes(stream.records) { @describes(stream.records + batch[..at]) }
+    }
+
     if @keys is some(keys) and batch.get(at + lookahead) is some(later) { keys.prefetch(later.key) }
+    spec before = self
     @add(record)
+
+    prove every stream: Stream {
+      if (old self).describes(stream.records) { @describes(stream.records + batch[..at + 1]) }
+    } by {
+      so_far = Stream { records: stream.records + batch[..at] }
+      prove before.describes(so_far.records)
+      prove @describes(so_far.records + [record])
+      prove so_far.records + [record] == stream.records + batch[..at + 1]
+    }
   }
 }
 
 // Adds the chunk that comes right after this one, as if its records had been added one by one. A
 // join that fails changes nothing.
 pub fn Tally.join(edit self, next: Tally) fails JoinError {
+  claim fails
+    == (old @buckets.size != next.buckets.size
+      or (old @keys is none) != (next.keys is none)
+      or old @order.count + next.order.count > Int.max_value())
+  claim if fails { identical(self, old self) }
+  claim every a: Stream {
+    every b: Stream {
+      if succeeds and (old self).describes(a.records) and next.describes(b.records) {
+        @describes(a.records + b.records)
+      }
+    }
+  }
+
   if @buckets.size != next.buckets.size { fail :different_bucket_counts }
   if (@keys is none) != (next.keys is none) { fail :different_key_tracking }
   if @order.count.checked_add(next.order.count) is none { fail :too_many_records }
 
   @order = @order.joined(next.order)
-  for at, bucket in next.buckets { @buckets[at] = @buckets[at].joined(bucket) }
+  @buckets = List.filled_by(@buckets.size, at => @buckets[at].joined(next.buckets[at]))
   if edit @keys is some(keys) and next.keys is some(next_keys) { keys.join(next_keys.slots) }
+
+  prove every a: Stream {
+    every b: Stream {
+      if (old self).describes(a.records) and next.describes(b.records) {
+        @describes(a.records + b.records)
+      }
+    }
+  } by {
+    streams.order_of_joined(old @order, next.order, @order, a.records, b.records)
+    buckets_of_joined(old @buckets, next.buckets, @buckets, a.records, b.records)
+  }
 }
 
 // A stream's finished fingerprints. Its size depends only on the number of buckets.
@@ -107,6 +163,10 @@ pub type Summary { order: Polynomial, buckets: List<Bucket>, key_order: List<Res
 
 // Returns the fingerprints of the records so far. More can still be added afterward.
 pub fn Tally.summary(self) -> Summary {
+  claim every stream: Stream {
+    if @describes(stream.records) { result.describes(stream.records) }
+  }
+
   Summary {
     order: @order,
     buckets: @buckets,
@@ -117,3 +177,26 @@ pub fn Tally.summary(self) -> Summary {
 pub fn Summary.record_count(self) -> Int { @order.count }
 
 pub fn Summary.bucket_count(self) -> BucketCount { @buckets.size }
+
+// The claims above are written in terms of these definitions, which are never compiled.
+
+// A stream of any length, including those that are too long for a list in memory.
+pub spec data Stream { records: List<Record> }
+
+// Whether this tally has the fingerprints of that stream.
+pub spec fn Tally.describes(self, stream: [Record]) -> Bool {
+  is_order_of(@order, stream) and are_buckets_of(@buckets, stream)
+}
+
+pub spec fn Summary.describes(self, stream: [Record]) -> Bool {
+  is_order_of(@order, stream) and are_buckets_of(@buckets, stream)
+}
+
+spec fn are_buckets_of(buckets: [Bucket], stream: [Record]) -> Bool {
+  1 <= buckets.size <= 1 << 56
+    and every at in 0..buckets.size { buckets[at].describes(in_bucket(stream, at, buckets.size)) }
+}
+
+spec fn Bucket.describes(self, stream: [Record]) -> Bool {
+  @contents == contents_value(stream) and is_order_of(@order, stream)
+}
