@@ -3,6 +3,8 @@
 // This is a hash table with linear probing. It's used in place of a Map because a key's slot can be
 // fetched ahead of time, which is about three times as fast once the table outgrows the cache.
 
+part proofs/key_table
+
 import ./polynomial { Polynomial }
 import ./record as records { BucketCount }
 import ./residue { Residue }
@@ -13,24 +15,59 @@ pub data Slot { key: u64 = 0, order: Polynomial = Polynomial {} }
 pub fn Slot.is_vacant(self) -> Bool { @order.count == 0 }
 
 pub type KeyTable { pub readonly slots: List<Slot>, pub readonly size: Size }
-  where slots.size.is_power_of_two()
+  claim is_sound(@slots) and @size == key_count(@slots) and 2 * @size <= @slots.size
 
-pub fn KeyTable.new() -> KeyTable { KeyTable { slots: List.filled(16, Slot {}), size: 0 } }
+pub fn KeyTable.new() -> KeyTable {
+  claim every key: u64 { lookup(result.slots, key) == Polynomial {} }
+
+  KeyTable { slots: vacant_slots(16), size: 0 }
+}
+
+fn vacant_slots(count: Size) -> List<Slot> {
+  proved require count.is_power_of_two()
+  claim result.size == count and is_sound(result) and key_count(result) == 0
+  claim every key: u64 { lookup(result, key) == Polynomial {} } by { lookup_of_absent(result, key) }
+
+  List.filled(count, Slot {})
+}
 
 // Buckets are chosen by the high bits, so slots use the low ones. A tally of just one bucket's keys
 // then still spreads over the whole table.
 inline fn home(key: u64, slot_count: Size) -> Size {
-  require slot_count.is_power_of_two()
+  proved require slot_count.is_power_of_two()
+  claim result < slot_count
 
   Size(records.scrambled(key) & u64(slot_count - 1))
 }
 
 // Returns the key's slot, or else the vacant one where it belongs.
 inline fn probe(slots: [Slot], key: u64) -> Size {
-  require slots.size.is_power_of_two()
+  proved require is_sound(slots), key_count(slots) < slots.size
+  claim is_place_for(slots, key, result) and slots[result].order == lookup(slots, key)
+  claim terminates
 
   var at = home(key, slots.size)
-  while slots[at].key != key and not slots[at].is_vacant() { at = (at + 1) & (slots.size - 1) }
+  proof has_vacancy(slots)
+  while slots[at].key != key and not slots[at].is_vacant() {
+    invariant at < slots.size
+    invariant every passed in 0..slots.size {
+      if is_between(home_of(key, slots.size), passed, at) {
+        slots[passed].key != key and not slots[passed].is_vacant()
+      }
+    }
+
+    decreases if at >= home_of(key, slots.size) {
+      home_of(key, slots.size) + slots.size - at
+    } else {
+      home_of(key, slots.size) - at
+    }
+
+    prove (at + 1) & (slots.size - 1) == if at + 1 == slots.size { 0 } else { at + 1 }
+    at = (at + 1) & (slots.size - 1)
+  }
+
+  prove is_place_for(slots, key, at)
+  proof lookup_at_place(slots, key, at)
   at
 }
 
@@ -38,21 +75,44 @@ inline fn probe(slots: [Slot], key: u64) -> Size {
 pub inline fn KeyTable.prefetch(self, key: u64) { @slots.prefetch(home(key, @slots.size)) }
 
 // Returns the fingerprint of a key's records, which is empty for a key that hasn't been seen.
-pub fn KeyTable.get(self, key: u64) -> Polynomial { @slots[probe(@slots, key)].order }
+pub fn KeyTable.get(self, key: u64) -> Polynomial {
+  claim result == lookup(@slots, key)
+
+  @slots[probe(@slots, key)].order
+}
 
 // Adds a key's next record.
 pub inline fn KeyTable.add(edit self, key: u64, weight: Residue) {
+  claim lookup(@slots, key).is_extension(lookup(old @slots, key), weight)
+  claim every other: u64 {
+    other == key or lookup(@slots, other) == lookup(old @slots, other)
+  }
+
   at = probe(@slots, key)
   @store(at, Slot { key, order: @slots[at].order.extended(weight) })
 }
 
 // Adds the slots of the chunk that comes right after this one.
 pub fn KeyTable.join(edit self, next: [Slot]) {
+  claim if has_distinct_keys(next) {
+    every key: u64 {
+      lookup(@slots, key).is_join(lookup(old @slots, key), lookup(next, key))
+    }
+  }
+
   // The keys arrive in the order of their slots, so they'd pile up in one long run if the table
   // only grew as they came.
-  @reserve(@size + next.count(slot => not slot.is_vacant() and @get(slot.key).count == 0))
+  new_keys = next.count(slot => not slot.is_vacant() and @get(slot.key).count == 0)
+  reserve(edit @slots, @size + new_keys)
 
-  for slot in next {
+  for done, slot in next {
+    invariant if has_distinct_keys(next) {
+      every key: u64 {
+        lookup(@slots, key).is_join(lookup(old @slots, key), lookup(next[..done], key))
+      }
+    }
+
+    proof lookup_in_prefix(next, done)
     if slot.is_vacant() { continue }
     at = probe(@slots, slot.key)
     @store(at, Slot { key: slot.key, order: @slots[at].order.joined(slot.order) })
@@ -74,26 +134,72 @@ pub fn KeyTable.bucket_sums(self, bucket_count: BucketCount) -> List<Residue> {
 }
 
 inline fn KeyTable.store(edit self, at: Size, slot: Slot) {
+  proved require is_place_for(@slots, slot.key, at), not slot.is_vacant()
+  claim every key: u64 {
+    lookup(@slots, key) == if key == slot.key { slot.order } else { lookup(old @slots, key) }
+  }
+
   is_new = @slots[at].is_vacant()
   @slots[at] = slot
+  proof stored(old @slots, @slots, at, slot)
   if is_new {
     @size += 1
-    @reserve(@size)
+    reserve(edit @slots, @size)
   }
 }
 
 // Grows the table until that many keys would leave at least half of it vacant.
-fn KeyTable.reserve(edit self, key_count: Size) {
-  while @slots.size < 2 * key_count { @slots = doubled(@slots) }
+fn reserve(edit slots: List<Slot>, wanted: Size) {
+  proved require is_sound(slots)
+  claim is_sound(slots) and has_same_entries(slots, old slots)
+  claim slots.size >= max(2 * wanted, old slots.size)
+
+  while slots.size < 2 * wanted {
+    invariant is_sound(slots)
+      and has_same_entries(slots, old slots)
+      and slots.size >= old slots.size
+    decreases 2 * wanted - slots.size
+
+    slots = doubled(slots)
+  }
 }
 
 fn doubled(slots: [Slot]) -> List<Slot> {
-  var larger = List.filled(2 * slots.size, Slot {})
-  for slot in slots {
+  proved require is_sound(slots)
+  claim result.size == 2 * slots.size and is_sound(result) and has_same_entries(result, slots)
+
+  var larger = vacant_slots(2 * slots.size)
+  for done, slot in slots {
+    invariant larger.size == 2 * slots.size and is_sound(larger)
+    invariant has_same_entries(larger, slots[..done])
+
+    proof lookup_in_prefix(slots, done)
     if slot.is_vacant() { continue }
     at = probe(larger, slot.key)
+    spec before = larger
     larger[at] = slot
+    proof stored(before, larger, at, slot)
   }
 
   larger
+}
+
+// The claims above are written in terms of these definitions, which are never compiled.
+
+// What these slots hold for a key, wherever it is.
+pub spec fn lookup(slots: [Slot], key: u64) -> Polynomial {
+  last = slots.last() else return Polynomial {}
+  if not last.is_vacant() and last.key == key {
+    last.order
+  } else {
+    lookup(slots[..slots.size - 1], key)
+  }
+}
+
+pub spec fn has_distinct_keys(slots: [Slot]) -> Bool {
+  every i in 0..slots.size {
+    every j in 0..slots.size {
+      i == j or slots[i].is_vacant() or slots[j].is_vacant() or slots[i].key != slots[j].key
+    }
+  }
 }
