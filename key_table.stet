@@ -3,11 +3,12 @@
 // This is a hash table with linear probing. It's used in place of a Map because a key's slot can be
 // fetched ahead of time, which is about three times as fast once the table outgrows the cache.
 
-part proofs/key_table
+part proofs/key_table, proofs/key_order
 
 import ./polynomial { Polynomial }
-import ./record as records { BucketCount }
-import ./residue { Residue }
+import ./record as records { BucketCount, Record }
+import ./residue { Residue, modulus }
+import ./streams { Stream, are_key_orders_of }
 
 // A key, and the fingerprint of its records. A slot with no records is vacant.
 pub data Slot { key: u64 = 0, order: Polynomial = Polynomial {} }
@@ -122,9 +123,23 @@ pub fn KeyTable.join(edit self, next: [Slot]) {
 // Adds up the keys' polynomials in each bucket. A sum doesn't depend on how keys were interleaved.
 pub fn KeyTable.bucket_sums(self, bucket_count: BucketCount) -> List<Residue> {
   claim result.size == bucket_count
+  claim every stream: Stream {
+    if are_keys_of(@slots, stream.records) { are_key_orders_of(result, stream.records) }
+  } by {
+    prove every at in 0..bucket_count {
+      result[at] == key_order_total(in_bucket(stream.records, at, bucket_count)) % modulus
+    } by {
+      total_of_bucket(@slots, stream.records, at, bucket_count)
+    }
+  }
 
   var sums: List<Residue> = List.filled(bucket_count, 0)
-  for slot in @slots {
+  for done, slot in @slots {
+    invariant sums.size == bucket_count
+    invariant every bucket in 0..bucket_count {
+      sums[bucket] == bucket_total(@slots[..done], bucket, bucket_count) % modulus
+    }
+
     if slot.is_vacant() { continue }
     at = records.bucket_of(slot.key, bucket_count)
     sums[at] = residue.add(sums[at], slot.order.value)
@@ -185,6 +200,11 @@ fn doubled(slots: [Slot]) -> List<Slot> {
 }
 
 // The claims above are written in terms of these definitions, which are never compiled.
+
+// Whether these slots have the fingerprint of each key of that stream.
+pub spec fn are_keys_of(slots: [Slot], stream: [Record]) -> Bool {
+  every key: u64 { is_order_of(lookup(slots, key), of_key(stream, key)) }
+}
 
 // What these slots hold for a key, wherever it is.
 pub spec fn lookup(slots: [Slot], key: u64) -> Polynomial {

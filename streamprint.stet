@@ -83,6 +83,9 @@ pub inline fn Tally.add(edit self, record: Record) {
   } by {
     streams.order_of_extended(old @order, @order, stream.records, record)
     buckets_of_extended(old @buckets, @buckets, stream.records, record)
+    if (old @keys) is some(before) and @keys is some(after) {
+      key_table.keys_of_extended(before.slots, after.slots, stream.records, record)
+    }
   }
 
   weight = records.weight(record)
@@ -154,6 +157,9 @@ pub fn Tally.join(edit self, next: Tally) fails JoinError {
   } by {
     streams.order_of_joined(old @order, next.order, @order, a.records, b.records)
     buckets_of_joined(old @buckets, next.buckets, @buckets, a.records, b.records)
+    if (old @keys) is some(first) and next.keys is some(second) and @keys is some(both) {
+      key_table.keys_of_joined(first.slots, second.slots, both.slots, a.records, b.records)
+    }
   }
 }
 
@@ -180,16 +186,20 @@ pub fn Summary.bucket_count(self) -> BucketCount { @buckets.size }
 
 // The claims above are written in terms of these definitions, which are never compiled.
 
-// A stream of any length, including those that are too long for a list in memory.
-pub spec data Stream { records: List<Record> }
+// A stream of any length.
+pub type Stream = streams.Stream
 
 // Whether this tally has the fingerprints of that stream.
 pub spec fn Tally.describes(self, stream: [Record]) -> Bool {
-  is_order_of(@order, stream) and are_buckets_of(@buckets, stream)
+  is_order_of(@order, stream)
+    and are_buckets_of(@buckets, stream)
+    and if @keys is some(keys) { key_table.are_keys_of(keys.slots, stream) }
 }
 
 pub spec fn Summary.describes(self, stream: [Record]) -> Bool {
-  is_order_of(@order, stream) and are_buckets_of(@buckets, stream)
+  is_order_of(@order, stream)
+    and are_buckets_of(@buckets, stream)
+    and if @key_order is some(sums) { streams.are_key_orders_of(sums, stream) }
 }
 
 spec fn are_buckets_of(buckets: [Bucket], stream: [Record]) -> Bool {

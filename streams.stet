@@ -5,7 +5,10 @@ part proofs/streams
 
 import ./polynomial { Polynomial, base }
 import ./record as records { BucketCount, Record }
-import ./residue { modulus }
+import ./residue { Residue, modulus }
+
+// A stream of any length, even one that's too long for a list in memory.
+pub spec data Stream { records: List<Record> }
 
 pub spec fn weight_of(record: Record) -> Int {
   opaque
@@ -40,4 +43,32 @@ pub spec fn order_value(stream: [Record]) -> Int {
 
 pub spec fn is_order_of(order: Polynomial, stream: [Record]) -> Bool {
   order.count == stream.size and order.value == order_value(stream)
+}
+
+pub spec fn of_key(stream: [Record], key: u64) -> [Record] {
+  stream.filter(record => record.key == key)
+}
+
+pub spec fn without_key(stream: [Record], key: u64) -> [Record] {
+  stream.filter(record => record.key != key)
+}
+
+// Whether two streams differ at most in how their keys are interleaved.
+pub spec fn is_interleaving(a: [Record], b: [Record]) -> Bool {
+  every key: u64 { of_key(a, key) == of_key(b, key) }
+}
+
+// The sum of each key's order value. A new record changes just its own key's part of it.
+pub spec fn key_order_total(stream: [Record]) -> Int {
+  last = stream.last() else return 0
+  earlier = stream[..stream.size - 1]
+  key_order_total(earlier)
+    - order_value(of_key(earlier, last.key))
+    + order_value(of_key(stream, last.key))
+}
+
+pub spec fn are_key_orders_of(sums: [Residue], stream: [Record]) -> Bool {
+  1 <= sums.size <= 1 << 56 and every at in 0..sums.size {
+    sums[at] == key_order_total(in_bucket(stream, at, sums.size)) % modulus
+  }
 }

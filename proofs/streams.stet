@@ -51,3 +51,71 @@ pub proof fn contents_of_join(a: [Record], b: [Record]) {
 pub proof fn bucket_of_join(a: [Record], b: [Record], bucket: Int, count: BucketCount) {
   claim in_bucket(a + b, bucket, count) == in_bucket(a, bucket, count) + in_bucket(b, bucket, count)
 }
+
+pub proof fn key_of_join(a: [Record], b: [Record], key: u64) {
+  claim of_key(a + b, key) == of_key(a, key) + of_key(b, key)
+}
+
+pub proof fn key_without_key(stream: [Record], removed: u64, key: u64) {
+  claim of_key(without_key(stream, removed), key)
+    == if key == removed { [] } else { of_key(stream, key) }
+
+  if stream.size > 0 { key_without_key(stream[..stream.size - 1], removed, key) }
+}
+
+pub proof fn key_in_bucket(stream: [Record], bucket: Int, count: BucketCount, key: u64) {
+  claim of_key(in_bucket(stream, bucket, count), key)
+    == if bucket_for(key, count) == bucket { of_key(stream, key) } else { [] }
+
+  if stream.size > 0 { key_in_bucket(stream[..stream.size - 1], bucket, count, key) }
+}
+
+pub proof fn total_without_key(stream: [Record], key: u64) {
+  claim key_order_total(stream)
+    == order_value(of_key(stream, key)) + key_order_total(without_key(stream, key))
+
+  if stream.last() is some(last) {
+    earlier = stream[..stream.size - 1]
+    total_without_key(earlier, key)
+    key_without_key(earlier, key, last.key)
+    key_without_key(stream, key, last.key)
+    if last.key == key {
+      prove without_key(stream, key) == without_key(earlier, key)
+    } else {
+      rest = without_key(stream, key)
+      prove rest == without_key(earlier, key) + [last]
+      prove rest[..rest.size - 1] == without_key(earlier, key)
+      prove of_key(stream, key) == of_key(earlier, key)
+    }
+  }
+}
+
+pub proof fn last_key_is_present(stream: [Record]) {
+  require stream.size > 0
+
+  spec key = stream[stream.size - 1].key
+  claim of_key(stream, key).size > 0 and without_key(stream, key).size < stream.size
+}
+
+pub proof fn interleaving_keeps_total(a: [Record], b: [Record]) {
+  require is_interleaving(a, b)
+  claim key_order_total(a) == key_order_total(b)
+  decreases a.size
+
+  if a.last() is some(last) {
+    last_key_is_present(a)
+    total_without_key(a, last.key)
+    total_without_key(b, last.key)
+    prove every key: u64 {
+      of_key(without_key(a, last.key), key) == of_key(without_key(b, last.key), key)
+    } by {
+      key_without_key(a, last.key, key)
+      key_without_key(b, last.key, key)
+    }
+
+    interleaving_keeps_total(without_key(a, last.key), without_key(b, last.key))
+  } else if b.last() is some(last) {
+    last_key_is_present(b)
+    prove of_key(a, last.key) == of_key(b, last.key)
+  }
+}
