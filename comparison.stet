@@ -30,6 +30,20 @@ DifferentBucketCounts is Shown {
 }
 
 pub fn compare(a: Summary, b: Summary) -> Comparison fails DifferentBucketCounts {
+  claim fails == (a.bucket_count() != b.bucket_count())
+  claim if succeeds {
+    (result.key_order is not none) == (a.tracks_key_order() and b.tracks_key_order())
+  }
+
+  claim every x: Stream {
+    every y: Stream {
+      if succeeds and a.describes(x.records) and b.describes(y.records) {
+        result.has_only_real_differences(x.records, y.records, a.bucket_count())
+          and result.names_every_miscount(x.records, y.records, a.bucket_count())
+      }
+    }
+  }
+
   count = a.buckets.size
   if count != b.buckets.size {
     fail DifferentBucketCounts { first: count, second: b.buckets.size }
@@ -38,7 +52,7 @@ pub fn compare(a: Summary, b: Summary) -> Comparison fails DifferentBucketCounts
   changed = buckets_where(count, at => not a.buckets[at].has_contents_of(b.buckets[at]))
   reordered = buckets_where(count, at => a.buckets[at].order != b.buckets[at].order)
 
-  Comparison {
+  comparison = Comparison {
     contents: finding(changed),
     key_order: if a.key_order is some(first) and b.key_order is some(second) {
       finding(buckets_where(count, at => first[at] != second[at]))
@@ -47,6 +61,18 @@ pub fn compare(a: Summary, b: Summary) -> Comparison fails DifferentBucketCounts
     },
     order: if a.order != b.order { :differs(reordered) } else { finding(reordered) },
   }
+
+  prove every x: Stream {
+    every y: Stream {
+      if a.describes(x.records) and b.describes(y.records) {
+        comparison.has_only_real_differences(x.records, y.records, count)
+      }
+    }
+  } by {
+    differences_are_real(a, b, comparison, x.records, y.records)
+  }
+
+  comparison
 }
 
 fn Bucket.has_contents_of(self, other: Bucket) -> Bool {
@@ -54,8 +80,18 @@ fn Bucket.has_contents_of(self, other: Bucket) -> Bool {
 }
 
 fn buckets_where(count: Size, differs: fn(Size) -> Bool) -> List<Size> {
+  claim every at in result { at < count and differs(at) }
+  claim every at in 0..count {
+    if differs(at) { result.has(at) }
+  }
+
   var buckets = List<Size>()
   for at in 0..count {
+    invariant every listed in buckets { listed < at and differs(listed) }
+    invariant every earlier in 0..at {
+      if differs(earlier) { buckets.has(earlier) }
+    }
+
     if differs(at) { buckets.push(at) }
   }
 
@@ -89,4 +125,43 @@ fn place(buckets: [Size]) -> Text {
   shown = buckets.first_items(max_buckets_shown)
   rest = if buckets.size > shown.size { " and {buckets.size - shown.size} more" } else { "" }
   " in {noun} {shown.map(at => "{at}").join(", ")}{rest}"
+}
+
+// The claims above are written in terms of these definitions, which are never compiled.
+
+// Whether the streams differ in each way that's reported, and so do their records in each bucket
+// that's listed.
+pub spec fn Comparison.has_only_real_differences(
+  self,
+  x: [Record],
+  y: [Record],
+  count: BucketCount,
+) -> Bool {
+  (if @contents is :differs(buckets) {
+    not is_permutation(x, y) and every at in buckets {
+      not is_permutation(in_bucket(x, at, count), in_bucket(y, at, count))
+    }
+  })
+    and (if @key_order is some(:differs(buckets)) {
+      not is_interleaving(x, y) and every at in buckets {
+        not is_interleaving(in_bucket(x, at, count), in_bucket(y, at, count))
+      }
+    })
+    and (if @order is :differs(buckets) {
+      x != y and every at in buckets { in_bucket(x, at, count) != in_bucket(y, at, count) }
+    })
+}
+
+// Whether each bucket that has more records in one stream than in the other is reported.
+pub spec fn Comparison.names_every_miscount(
+  self,
+  x: [Record],
+  y: [Record],
+  count: BucketCount,
+) -> Bool {
+  every at in 0..count {
+    if in_bucket(x, at, count).size != in_bucket(y, at, count).size {
+      @contents is :differs(buckets) and buckets.has(at)
+    }
+  }
 }

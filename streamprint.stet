@@ -6,13 +6,13 @@
 
 pub module
 
-part comparison, encoding, proofs/buckets
+part comparison, encoding, proofs/buckets, proofs/comparison
 
 import ./key_table { KeyTable }
 import ./polynomial { Count, Polynomial }
 import ./record as records
 import ./residue { Residue }
-import ./streams { contents_value, in_bucket, is_order_of }
+import ./streams { contents_value, in_bucket, is_interleaving, is_order_of }
 
 pub type Record = records.Record
 pub type BucketCount = records.BucketCount
@@ -43,6 +43,10 @@ fn Bucket.joined(self, next: Bucket) -> Bucket {
 
 // The running fingerprints of a stream, or of one chunk of it.
 pub type Tally { order: Polynomial, buckets: List<Bucket>, keys: KeyTable? } where buckets.size >= 1
+  claim every pub method {
+    @bucket_count() == (old self).bucket_count()
+      and @tracks_key_order() == (old self).tracks_key_order()
+  }
 
 // Why two tallies can't be joined.
 pub type JoinError = different_bucket_counts | different_key_tracking | too_many_records
@@ -66,6 +70,7 @@ pub fn Tally.new(
   tracks_key_order: Bool = true,
 ) -> Tally {
   claim result.describes([])
+  claim result.bucket_count() == bucket_count and result.tracks_key_order() == tracks_key_order
 
   Tally {
     order: Polynomial {},
@@ -75,6 +80,10 @@ pub fn Tally.new(
 }
 
 pub fn Tally.record_count(self) -> Int { @order.count }
+
+pub fn Tally.bucket_count(self) -> BucketCount { @buckets.size }
+
+pub fn Tally.tracks_key_order(self) -> Bool { @keys is not none }
 
 // Adds the stream's next record.
 pub inline fn Tally.add(edit self, record: Record) {
@@ -169,6 +178,8 @@ pub type Summary { order: Polynomial, buckets: List<Bucket>, key_order: List<Res
 
 // Returns the fingerprints of the records so far. More can still be added afterward.
 pub fn Tally.summary(self) -> Summary {
+  claim result.bucket_count() == @bucket_count()
+    and result.tracks_key_order() == @tracks_key_order()
   claim every stream: Stream {
     if @describes(stream.records) { result.describes(stream.records) }
   }
@@ -183,6 +194,8 @@ pub fn Tally.summary(self) -> Summary {
 pub fn Summary.record_count(self) -> Int { @order.count }
 
 pub fn Summary.bucket_count(self) -> BucketCount { @buckets.size }
+
+pub fn Summary.tracks_key_order(self) -> Bool { @key_order is not none }
 
 // The claims above are written in terms of these definitions, which are never compiled.
 

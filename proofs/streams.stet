@@ -119,3 +119,30 @@ pub proof fn interleaving_keeps_total(a: [Record], b: [Record]) {
     prove of_key(a, last.key) == of_key(b, last.key)
   }
 }
+
+pub proof fn reordering_keeps_bucket(a: [Record], b: [Record], bucket: Int, count: BucketCount) {
+  require is_permutation(a, b)
+  claim is_permutation(in_bucket(a, bucket, count), in_bucket(b, bucket, count))
+
+  permutation_filter(a, b, record => bucket_for(record.key, count) == bucket)
+}
+
+pub proof fn reordering_keeps_contents(a: [Record], b: [Record]) {
+  require is_permutation(a, b)
+  claim contents_value(a) == contents_value(b) and a.size == b.size
+
+  permutation_sum(a, b, record => weight_of(record))
+  permutation_size(a, b)
+}
+
+pub proof fn interleaving_keeps_bucket(a: [Record], b: [Record], bucket: Int, count: BucketCount) {
+  require is_interleaving(a, b)
+  claim is_interleaving(in_bucket(a, bucket, count), in_bucket(b, bucket, count))
+
+  prove every key: u64 {
+    of_key(in_bucket(a, bucket, count), key) == of_key(in_bucket(b, bucket, count), key)
+  } by {
+    key_in_bucket(a, bucket, count, key)
+    key_in_bucket(b, bucket, count, key)
+  }
+}
