@@ -3,8 +3,8 @@
 part of streamprint
 
 // The answer to one question about two streams. A difference is certain, and comes with buckets
-// that certainly show it, in ascending order. A match is only probable, as is the innocence of a
-// bucket that isn't listed.
+// that certainly show it, in ascending order. A match is only probable, both for the whole stream
+// and for a bucket that isn't listed.
 pub type Finding = probably_same | differs(List<Size>)
 
 pub data Comparison {
@@ -87,11 +87,6 @@ fn buckets_where(count: Size, differs: fn(Size) -> Bool) -> List<Size> {
 
   var buckets = List<Size>()
   for at in 0..count {
-    invariant every listed in buckets { listed < at and differs(listed) }
-    invariant every earlier in 0..at {
-      if differs(earlier) { buckets.has(earlier) }
-    }
-
     if differs(at) { buckets.push(at) }
   }
 

@@ -48,9 +48,7 @@ inline fn probe(slots: [Slot], key: u64) -> Size {
   claim terminates
 
   var at = home(key, slots.size)
-  proof has_vacancy(slots)
   while slots[at].key != key and not slots[at].is_vacant() {
-    invariant at < slots.size
     invariant every passed in 0..slots.size {
       if is_between(home_of(key, slots.size), passed, at) {
         slots[passed].key != key and not slots[passed].is_vacant()
@@ -63,11 +61,9 @@ inline fn probe(slots: [Slot], key: u64) -> Size {
       home_of(key, slots.size) - at
     }
 
-    prove (at + 1) & (slots.size - 1) == if at + 1 == slots.size { 0 } else { at + 1 }
     at = (at + 1) & (slots.size - 1)
   }
 
-  prove is_place_for(slots, key, at)
   proof lookup_at_place(slots, key, at)
   at
 }
@@ -135,7 +131,6 @@ pub fn KeyTable.bucket_sums(self, bucket_count: BucketCount) -> List<Residue> {
 
   var sums: List<Residue> = List.filled(bucket_count, 0)
   for done, slot in @slots {
-    invariant sums.size == bucket_count
     invariant every bucket in 0..bucket_count {
       sums[bucket] == bucket_total(@slots[..done], bucket, bucket_count) % modulus
     }
@@ -170,9 +165,6 @@ fn reserve(edit slots: List<Slot>, wanted: Size) {
   claim slots.size >= max(2 * wanted, old slots.size)
 
   while slots.size < 2 * wanted {
-    invariant is_sound(slots)
-      and has_same_entries(slots, old slots)
-      and slots.size >= old slots.size
     decreases 2 * wanted - slots.size
 
     slots = doubled(slots)
@@ -185,7 +177,6 @@ fn doubled(slots: [Slot]) -> List<Slot> {
 
   var larger = vacant_slots(2 * slots.size)
   for done, slot in slots {
-    invariant larger.size == 2 * slots.size and is_sound(larger)
     invariant has_same_entries(larger, slots[..done])
 
     proof lookup_in_prefix(slots, done)

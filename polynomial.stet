@@ -21,7 +21,6 @@ pub inline fn Polynomial.extended(self, item: Residue) -> Polynomial {
 pub fn Polynomial.joined(self, next: Polynomial) -> Polynomial {
   claim result.is_join(self, next)
 
-  proof residue.factor_can_be_reduced(Int(base).power(next.count), @value, next.value)
   Polynomial {
     count: @count + next.count,
     value: residue.multiply_add(@value, residue.power(base, next.count), next.value),

@@ -24,20 +24,12 @@ pub fn summarize(chunks: [List<Record>], bucket_count: BucketCount) -> Summary {
     invariant whole.bucket_count() == bucket_count and whole.tracks_key_order()
 
     var tally = Tally.new(bucket_count)
-    spec nothing = Stream { records: [] }
-    prove tally.describes(nothing.records)
     tally.add_all(chunk)
 
-    spec earlier = Stream { records: flattened(chunks[..done]) }
-    spec next = Stream { records: chunk }
-    prove whole.describes(earlier.records) and tally.describes(next.records)
-    prove flattened(chunks[..done + 1]) == earlier.records + next.records
     proof prefix_is_shorter(chunks, done + 1)
     whole.join(tally)
   }
 
-  spec all = Stream { records: flattened(chunks) }
-  prove whole.describes(all.records)
   whole.summary()
 }
 
@@ -75,8 +67,5 @@ pub fn compare_chunks(
   first = summarize(a, bucket_count)
   second = summarize(b, bucket_count)
 
-  spec first_stream = Stream { records: x }
-  spec second_stream = Stream { records: y }
-  prove first.describes(first_stream.records) and second.describes(second_stream.records)
   streamprint.compare(first, second)
 }

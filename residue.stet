@@ -33,7 +33,6 @@ pub fn power(base: Residue, exponent: Int) -> Residue {
 
   var product: Residue = 1, square = base, left = exponent
   while left > 0 {
-    invariant left >= 0
     invariant product * Int(square).power(left) % modulus == Int(base).power(exponent) % modulus
 
     proof halving_step(product, square, left)
@@ -48,8 +47,6 @@ pub fn power(base: Residue, exponent: Int) -> Residue {
 pub proof fn factor_can_be_reduced(a: Int, b: Int, c: Int) {
   require a >= 0, b >= 0, c >= 0
   claim (a % modulus * b + c) % modulus == (a * b + c) % modulus
-
-  prove a * b + c == a % modulus * b + c + a / modulus * b * modulus
 }
 
 proof fn halving_step(product: Int, square: Int, left: Int) {
@@ -65,6 +62,4 @@ proof fn halving_step(product: Int, square: Int, left: Int) {
   power_of_remainder(square * square, left / 2, modulus)
   factor_can_be_reduced((square * square % modulus).power(left / 2), next, 0)
   factor_can_be_reduced(half, next, 0)
-  factor_can_be_reduced(product * square, half, 0)
-  prove square.power(left) == if left % 2 == 1 { square * half } else { half }
 }

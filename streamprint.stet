@@ -90,7 +90,6 @@ pub inline fn Tally.add(edit self, record: Record) {
   claim every stream: Stream {
     if (old self).describes(stream.records) { @describes(stream.records + [record]) }
   } by {
-    streams.order_of_extended(old @order, @order, stream.records, record)
     buckets_of_extended(old @buckets, @buckets, stream.records, record)
     if (old @keys) is some(before) and @keys is some(after) {
       key_table.keys_of_extended(before.slots, after.slots, stream.records, record)
@@ -119,16 +118,13 @@ pub fn Tally.add_all(edit self, batch: [Record]) {
     }
 
     if @keys is some(keys) and batch.get(at + lookahead) is some(later) { keys.prefetch(later.key) }
-    spec before = self
     @add(record)
 
     prove every stream: Stream {
       if (old self).describes(stream.records) { @describes(stream.records + batch[..at + 1]) }
     } by {
       so_far = Stream { records: stream.records + batch[..at] }
-      prove before.describes(so_far.records)
       prove @describes(so_far.records + [record])
-      prove so_far.records + [record] == stream.records + batch[..at + 1]
     }
   }
 }

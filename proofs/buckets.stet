@@ -30,7 +30,6 @@ proof fn buckets_of_extended(before: [Bucket], after: [Bucket], stream: [Record]
     after[at].describes(in_bucket(stream + [record], at, after.size))
   } by {
     earlier = in_bucket(stream, at, after.size)
-    streams.bucket_of_join(stream, [record], at, after.size)
     if at == bucket_for(record.key, after.size) {
       streams.contents_of_join(earlier, [record])
       streams.order_of_extended(before[at].order, after[at].order, earlier, record)
@@ -53,8 +52,6 @@ proof fn buckets_of_joined(
   prove every at in 0..both.size { both[at].describes(in_bucket(a + b, at, both.size)) } by {
     in_a = in_bucket(a, at, both.size)
     in_b = in_bucket(b, at, both.size)
-    streams.bucket_of_join(a, b, at, both.size)
-    streams.contents_of_join(in_a, in_b)
     streams.order_of_joined(first[at].order, second[at].order, both[at].order, in_a, in_b)
   }
 }

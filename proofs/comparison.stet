@@ -36,8 +36,6 @@ proof fn differences_are_real(
     bucket_differences_are_real(a, b, x, y, buckets[0])
     prove every at in buckets {
       not is_permutation(in_bucket(x, at, count), in_bucket(y, at, count))
-    } by {
-      bucket_differences_are_real(a, b, x, y, at)
     }
   }
 
@@ -46,13 +44,6 @@ proof fn differences_are_real(
     prove every at in buckets {
       not is_interleaving(in_bucket(x, at, count), in_bucket(y, at, count))
     } by {
-      bucket_differences_are_real(a, b, x, y, at)
-    }
-  }
-
-  if comparison.order is :differs(buckets) and buckets.size > 0 {
-    bucket_differences_are_real(a, b, x, y, buckets[0])
-    prove every at in buckets { in_bucket(x, at, count) != in_bucket(y, at, count) } by {
       bucket_differences_are_real(a, b, x, y, at)
     }
   }
@@ -73,6 +64,7 @@ proof fn bucket_differences_are_real(a: Summary, b: Summary, x: [Record], y: [Re
 
   claim if a.buckets[at].order != b.buckets[at].order { in_x != in_y and x != y }
 
+  // If the streams were alike, this bucket's records would be too, and so would its fingerprints.
   if is_permutation(x, y) { streams.reordering_keeps_bucket(x, y, at, a.buckets.size) }
   if is_permutation(in_x, in_y) { streams.reordering_keeps_contents(in_x, in_y) }
   if is_interleaving(x, y) { streams.interleaving_keeps_bucket(x, y, at, a.buckets.size) }

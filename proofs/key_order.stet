@@ -22,20 +22,6 @@ pub proof fn keys_of_extended(before: [Slot], after: [Slot], stream: [Record], r
   }
 
   claim are_keys_of(after, stream + [record])
-
-  prove every key: u64 {
-    is_order_of(lookup(after, key), of_key(stream + [record], key))
-  } by {
-    streams.key_of_join(stream, [record], key)
-    if key == record.key {
-      streams.order_of_extended(
-        lookup(before, key),
-        lookup(after, key),
-        of_key(stream, key),
-        record,
-      )
-    }
-  }
 }
 
 pub proof fn keys_of_joined(first: [Slot], second: [Slot], both: [Slot], a: [Record], b: [Record]) {
@@ -47,7 +33,6 @@ pub proof fn keys_of_joined(first: [Slot], second: [Slot], both: [Slot], a: [Rec
   claim are_keys_of(both, a + b)
 
   prove every key: u64 { is_order_of(lookup(both, key), of_key(a + b, key)) } by {
-    streams.key_of_join(a, b, key)
     streams.order_of_joined(
       lookup(first, key),
       lookup(second, key),
@@ -94,17 +79,9 @@ proof fn total_of_part(slots: [Slot], stream: [Record], bucket: Int, count: Buck
       is_order_of(lookup_in_bucket(earlier, key, bucket, count), of_key(rest, key))
     } by {
       streams.key_without_key(stream, last.key, key)
-      prove is_order_of(lookup_in_bucket(slots, key, bucket, count), of_key(stream, key))
     }
 
     total_of_part(earlier, rest, bucket, count)
     streams.total_without_key(stream, last.key)
-    prove is_order_of(lookup_in_bucket(slots, last.key, bucket, count), of_key(stream, last.key))
-  } else if stream.last() is some(record) {
-    streams.last_key_is_present(stream)
-    prove is_order_of(
-      lookup_in_bucket(slots, record.key, bucket, count),
-      of_key(stream, record.key),
-    )
   }
 }

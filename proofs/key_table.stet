@@ -43,11 +43,6 @@ spec fn is_sound(slots: [Slot]) -> Bool {
     }
 }
 
-proof fn has_vacancy(slots: [Slot]) {
-  require key_count(slots) < slots.size
-  claim any slot in slots { slot.is_vacant() }
-}
-
 proof fn lookup_of_absent(slots: [Slot], key: u64) {
   require every slot in slots { slot.is_vacant() or slot.key != key }
   claim lookup(slots, key) == Polynomial {}
@@ -76,29 +71,12 @@ proof fn lookup_in_prefix(slots: [Slot], at: Int) {
   claim if has_distinct_keys(slots) and not slot.is_vacant() {
     lookup(slots[..at], slot.key) == Polynomial {}
   }
-
-  if has_distinct_keys(slots) and not slot.is_vacant() { lookup_of_absent(slots[..at], slot.key) }
-}
-
-proof fn only_place(slots: [Slot], key: u64, at: Int) {
-  require is_sound(slots), is_place_for(slots, key, at)
-  claim every other in 0..slots.size {
-    other == at or slots[other].is_vacant() or slots[other].key != key
-  }
-
-  prove every other in 0..slots.size {
-    other == at or slots[other].is_vacant() or slots[other].key != key
-  } by {
-    from = home_of(key, slots.size)
-    prove other == at or is_between(from, other, at) or is_between(from, at, other)
-  }
 }
 
 proof fn lookup_at_place(slots: [Slot], key: u64, at: Int) {
   require is_sound(slots), is_place_for(slots, key, at)
   claim lookup(slots, key) == slots[at].order
 
-  only_place(slots, key, at)
   if slots[at].is_vacant() { lookup_of_absent(slots, key) } else { lookup_of_present(slots, at) }
 }
 
@@ -111,8 +89,6 @@ proof fn stored(before: [Slot], after: [Slot], at: Int, slot: Slot) {
     lookup(after, key) == if key == slot.key { slot.order } else { lookup(before, key) }
   }
 
-  only_place(before, slot.key, at)
-  prove has_distinct_keys(after)
   lookup_of_present(after, at)
   prove every key: u64 {
     if key != slot.key { lookup(after, key) == lookup(before, key) }
