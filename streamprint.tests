@@ -124,3 +124,9 @@ test "the fingerprints never change" {
     key_order: [0x0922_905e_78f9_525f, 0x13c6_f379_347a_8110],
   }
 }
+
+test "a good checksum on bytes of another shape is refused" {
+  body = bytes.encode("not a fingerprint")
+  expect Tally.decode(with_checksum(body, tally_seed)) fails Unreadable {}
+  expect Summary.decode(with_checksum(body, summary_seed)) fails Unreadable {}
+}
