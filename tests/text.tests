@@ -1,0 +1,58 @@
+// What a person is told. The findings are written by hand, so that every combination is tried.
+
+import streamprint { Comparison, DifferentBucketCounts, Finding, JoinError, Unreadable }
+
+const same: Finding = :probably_same
+
+fn text_of(contents: Finding, key_order: Finding?, order: Finding) -> Text {
+  "{Comparison { contents, key_order, order }}"
+}
+
+fn text_for_buckets(count: Size) -> Text {
+  text_of(:differs(List.filled_by(count, at => Size(at))), none, same)
+}
+
+test text_for_buckets {
+  1  => "contents differ in bucket 0"
+  2  => "contents differ in buckets 0, 1"
+  9  => "contents differ in buckets 0, 1, 2, 3, 4, 5, 6, 7, 8"
+  10 => "contents differ in buckets 0, 1, 2, 3, 4, 5, 6, 7, 8, 9"
+  11 => "contents differ in buckets 0, 1, 2, 3, 4, 5, 6, 7, 8, 9 and 1 more"
+  12 => "contents differ in buckets 0, 1, 2, 3, 4, 5, 6, 7, 8, 9 and 2 more"
+}
+
+test "the text gives the most serious finding, with that finding's own buckets" {
+  order: Finding = each(same, :differs([]), :differs([3, 5, 8]))
+  key_order: Finding? = each(none, same, :differs([3, 5]))
+  expect text_of(:differs([5]), key_order, order) == "contents differ in bucket 5"
+  expect text_of(same, :differs([3, 5]), order)
+    == "key order differs in buckets 3, 5; contents probably match"
+}
+
+test "the buckets of `order` are only shown if key order wasn't tracked" {
+  expect text_of(same, none, :differs([3, 8]))
+    == "order differs in buckets 3, 8; contents probably match"
+  expect text_of(same, none, :differs([])) == "order differs; contents probably match"
+  expect text_of(same, same, each(:differs([]), :differs([3, 8])))
+    == "order differs; contents and key order probably match"
+}
+
+test "no text hides a difference, or is sure of a match" (comparison: Comparison) {
+  text = "{comparison}"
+  has_difference = comparison.contents is :differs(_)
+    or comparison.key_order is some(:differs(_))
+    or comparison.order is :differs(_)
+
+  expect text.contains("differ") == has_difference
+  expect text.count("match") == text.count("probably match")
+}
+
+test "each refusal says why" {
+  expect "{JoinError.different_bucket_counts}" == "the tallies have different numbers of buckets"
+  expect "{JoinError.different_key_tracking}" == "only one of the tallies tracks key order"
+  expect "{JoinError.too_many_records}"
+    == "the tallies have more than 2^63 - 1 records between them"
+  expect "{DifferentBucketCounts { first: 4, second: 8 }}"
+    == "one summary has 4 buckets and the other has 8"
+  expect "{Unreadable {}}" == "the fingerprint's bytes are damaged, or are of another kind"
+}
