@@ -35,11 +35,13 @@ pub fn compare(a: Summary, b: Summary) -> Comparison fails DifferentBucketCounts
     (result.key_order is not none) == (a.tracks_key_order() and b.tracks_key_order())
   }
 
+  claim if succeeds { result.lists_buckets_in_order(a.bucket_count()) }
   claim every x: Stream {
     every y: Stream {
       if succeeds and a.describes(x.records) and b.describes(y.records) {
         result.has_only_real_differences(x.records, y.records, a.bucket_count())
           and result.names_every_miscount(x.records, y.records, a.bucket_count())
+          and result.reports_unequal_fingerprints(x.records, y.records, a.bucket_count())
       }
     }
   }
@@ -84,6 +86,8 @@ fn buckets_where(count: Size, differs: fn(Size) -> Bool) -> List<Size> {
   claim every at in 0..count {
     if differs(at) { result.has(at) }
   }
+
+  claim is_ascending(result)
 
   var buckets = List<Size>()
   for at in 0..count {
@@ -159,4 +163,45 @@ pub spec fn Comparison.names_every_miscount(
       @contents is :differs(buckets) and buckets.has(at)
     }
   }
+}
+
+// Whether each fingerprint that tells the streams apart is reported, and its bucket listed. A
+// difference can then only be missed if the fingerprints collide.
+pub spec fn Comparison.reports_unequal_fingerprints(
+  self,
+  x: [Record],
+  y: [Record],
+  count: BucketCount,
+) -> Bool {
+  (if streams.orders_differ(x, y) { @order is :differs(_) }) and every at in 0..count {
+    in_x = in_bucket(x, at, count)
+    in_y = in_bucket(y, at, count)
+    (if streams.contents_differ(in_x, in_y) { @contents.lists(at) })
+      and (if @key_order is some(found) and streams.key_orders_differ(in_x, in_y) {
+        found.lists(at)
+      })
+      and (if streams.orders_differ(in_x, in_y) { @order.lists(at) })
+  }
+}
+
+// Whether each finding lists real buckets, once each and in ascending order. Only `order` can
+// differ without listing any.
+pub spec fn Comparison.lists_buckets_in_order(self, count: BucketCount) -> Bool {
+  (if @contents is :differs(buckets) { buckets.size > 0 and are_in_order(buckets, count) })
+    and (if @key_order is some(:differs(buckets)) {
+      buckets.size > 0 and are_in_order(buckets, count)
+    })
+    and (if @order is :differs(buckets) { are_in_order(buckets, count) })
+}
+
+pub spec fn Finding.lists(self, bucket: Int) -> Bool {
+  self is :differs(buckets) and any at in buckets { at == bucket }
+}
+
+spec fn are_in_order(buckets: [Size], count: BucketCount) -> Bool {
+  is_ascending(buckets) and every at in buckets { at < count }
+}
+
+spec fn is_ascending(buckets: [Size]) -> Bool {
+  every i in 1..buckets.size { buckets[i - 1] < buckets[i] }
 }
