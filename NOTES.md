@@ -16,13 +16,14 @@
 5. A match is only ever called probable.
 6. An accident, such as a record that's lost, repeated, changed or moved, is noticed, and its bucket
    is named, unless two 61-bit fingerprints collide by chance.
+7. The findings never contradict each other. A bucket that `contents` lists is listed by `key_order`
+   too, and one that either lists is listed by `order`.
 
 ## Other rules
 - The numbers drawn from a record, the modulus and the base never change, since a summary saved by
   one version has to match the same stream in the next. There's no seed.
 - The same hash under another key is another record, so moving it shows as a change of contents.
 - Buckets count from 0, and are listed in ascending order.
-- A bucket whose contents differ is normally listed under `key_order` and `order` too.
 - A comparison's text gives only the most serious finding (contents, then key order, then order), and
   shows at most ten buckets. The findings list them all.
 - Equal streams give equal bytes for their summaries, but not always for their tallies.

@@ -52,6 +52,9 @@ A comparison has three findings. Each is `:probably_same`, or `:differs` with a 
 | `key_order` | Does each key have the same records in the same order? It's none unless both sides tracked that. |
 | `order` | Are the whole streams the same? It lists no bucket if only different buckets were interleaved. |
 
+Each question is stricter than the one before, so a bucket that one finding lists is listed by the
+later ones too.
+
 If your workers each took their own keys, and not consecutive chunks, join their tallies in any order
 and ignore `order`.
 

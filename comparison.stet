@@ -7,6 +7,8 @@ part of streamprint
 // and for a bucket that isn't listed.
 pub type Finding = probably_same | differs(List<Size>)
 
+// Each question is stricter than the one before, so a bucket that one finding lists is listed by
+// the later ones too.
 pub data Comparison {
   // Whether the streams have the same records, as many times each, in any order.
   contents: Finding,
@@ -36,6 +38,7 @@ pub fn compare(a: Summary, b: Summary) -> Comparison fails DifferentBucketCounts
   }
 
   claim if succeeds { result.lists_buckets_in_order(a.bucket_count()) }
+  claim if succeeds { result.has_nested_findings() }
   claim every x: Stream {
     every y: Stream {
       if succeeds and a.describes(x.records) and b.describes(y.records) {
@@ -51,13 +54,11 @@ pub fn compare(a: Summary, b: Summary) -> Comparison fails DifferentBucketCounts
     fail DifferentBucketCounts { first: count, second: b.buckets.size }
   }
 
-  changed = buckets_where(count, at => not a.buckets[at].has_contents_of(b.buckets[at]))
-  reordered = buckets_where(count, at => a.buckets[at].order != b.buckets[at].order)
-
+  reordered = buckets_where(count, at => order_differs(a, b, at))
   comparison = Comparison {
-    contents: finding(changed),
-    key_order: if a.key_order is some(first) and b.key_order is some(second) {
-      finding(buckets_where(count, at => first[at] != second[at]))
+    contents: finding(buckets_where(count, at => contents_differ(a, b, at))),
+    key_order: if a.tracks_key_order() and b.tracks_key_order() {
+      finding(buckets_where(count, at => key_order_differs(a, b, at)))
     } else {
       none
     },
@@ -77,8 +78,27 @@ pub fn compare(a: Summary, b: Summary) -> Comparison fails DifferentBucketCounts
   comparison
 }
 
-fn Bucket.has_contents_of(self, other: Bucket) -> Bool {
-  @contents == other.contents and @order.count == other.order.count
+// Each of these three asks the one before, since its own fingerprints might collide where another
+// kind has already shown a difference.
+
+fn contents_differ(a: Summary, b: Summary, at: Size) -> Bool {
+  require at < a.buckets.size, a.buckets.size == b.buckets.size
+
+  a.buckets[at].contents != b.buckets[at].contents
+    or a.buckets[at].order.count != b.buckets[at].order.count
+}
+
+fn key_order_differs(a: Summary, b: Summary, at: Size) -> Bool {
+  require at < a.buckets.size, a.buckets.size == b.buckets.size
+
+  contents_differ(a, b, at)
+    or (a.key_order is some(first) and b.key_order is some(second) and first[at] != second[at])
+}
+
+fn order_differs(a: Summary, b: Summary, at: Size) -> Bool {
+  require at < a.buckets.size, a.buckets.size == b.buckets.size
+
+  key_order_differs(a, b, at) or a.buckets[at].order != b.buckets[at].order
 }
 
 fn buckets_where(count: Size, differs: fn(Size) -> Bool) -> List<Size> {
@@ -192,6 +212,18 @@ pub spec fn Comparison.lists_buckets_in_order(self, count: BucketCount) -> Bool 
       buckets.size > 0 and are_in_order(buckets, count)
     })
     and (if @order is :differs(buckets) { are_in_order(buckets, count) })
+}
+
+// Whether a bucket that one finding lists is listed by each later finding too.
+pub spec fn Comparison.has_nested_findings(self) -> Bool {
+  @contents.is_within(@order)
+    and if @key_order is some(found) { @contents.is_within(found) and found.is_within(@order) }
+}
+
+spec fn Finding.is_within(self, other: Finding) -> Bool {
+  if self is :differs(buckets) {
+    other is :differs(_) and every at in buckets { other.lists(at) }
+  }
 }
 
 pub spec fn Finding.lists(self, bucket: Int) -> Bool {

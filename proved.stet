@@ -64,7 +64,9 @@ pub fn compare_chunks(
   claim if succeeds { result.has_only_real_differences(x, y, bucket_count) }
   claim if succeeds { result.names_every_miscount(x, y, bucket_count) }
   claim if succeeds { result.reports_unequal_fingerprints(x, y, bucket_count) }
-  claim if succeeds { result.lists_buckets_in_order(bucket_count) }
+  claim if succeeds {
+    result.lists_buckets_in_order(bucket_count) and result.has_nested_findings()
+  }
 
   first = summarize(a, bucket_count)
   second = summarize(b, bucket_count)

@@ -13,21 +13,16 @@ proof fn differences_are_real(
 
   require a.describes(x), b.describes(y), a.buckets.size == b.buckets.size
   require if comparison.contents is :differs(buckets) {
-    buckets.size > 0 and every at in buckets {
-      at < count and not a.buckets[at].has_contents_of(b.buckets[at])
-    }
+    buckets.size > 0 and every at in buckets { at < count and contents_differ(a, b, at) }
   }
 
   require if comparison.key_order is some(:differs(buckets)) {
-    buckets.size > 0
-      and a.key_order is some(first)
-      and b.key_order is some(second)
-      and every at in buckets { at < count and first[at] != second[at] }
+    buckets.size > 0 and every at in buckets { at < count and key_order_differs(a, b, at) }
   }
 
   require if comparison.order is :differs(buckets) {
     (buckets.size > 0 or a.order != b.order)
-      and every at in buckets { at < count and a.buckets[at].order != b.buckets[at].order }
+      and every at in buckets { at < count and order_differs(a, b, at) }
   }
 
   claim comparison.has_only_real_differences(x, y, count)
@@ -47,6 +42,13 @@ proof fn differences_are_real(
       bucket_differences_are_real(a, b, x, y, at)
     }
   }
+
+  if comparison.order is :differs(buckets) and buckets.size > 0 {
+    bucket_differences_are_real(a, b, x, y, buckets[0])
+    prove every at in buckets { in_bucket(x, at, count) != in_bucket(y, at, count) } by {
+      bucket_differences_are_real(a, b, x, y, at)
+    }
+  }
 }
 
 proof fn bucket_differences_are_real(a: Summary, b: Summary, x: [Record], y: [Record], at: Int) {
@@ -54,17 +56,17 @@ proof fn bucket_differences_are_real(a: Summary, b: Summary, x: [Record], y: [Re
 
   spec in_x = in_bucket(x, at, a.buckets.size)
   spec in_y = in_bucket(y, at, a.buckets.size)
-  claim if not a.buckets[at].has_contents_of(b.buckets[at]) {
-    not is_permutation(in_x, in_y) and not is_permutation(x, y)
-  }
+  claim if contents_differ(a, b, at) { not is_permutation(in_x, in_y) and not is_permutation(x, y) }
 
-  claim if a.key_order is some(first) and b.key_order is some(second) and first[at] != second[at] {
+  claim if key_order_differs(a, b, at) {
     not is_interleaving(in_x, in_y) and not is_interleaving(x, y)
   }
 
-  claim if a.buckets[at].order != b.buckets[at].order { in_x != in_y and x != y }
+  claim if order_differs(a, b, at) { in_x != in_y and x != y }
 
   // If the streams were alike, this bucket's records would be too, and so would its fingerprints.
+  if is_interleaving(x, y) { streams.interleaving_is_reordering(x, y) }
+  if is_interleaving(in_x, in_y) { streams.interleaving_is_reordering(in_x, in_y) }
   if is_permutation(x, y) { streams.reordering_keeps_bucket(x, y, at, a.buckets.size) }
   if is_permutation(in_x, in_y) { streams.reordering_keeps_contents(in_x, in_y) }
   if is_interleaving(x, y) { streams.interleaving_keeps_bucket(x, y, at, a.buckets.size) }

@@ -99,3 +99,19 @@ pub proof fn interleaving_keeps_bucket(a: [Record], b: [Record], bucket: Int, co
     key_in_bucket(a, bucket, count, key)
   }
 }
+
+pub proof fn interleaving_is_reordering(a: [Record], b: [Record]) {
+  require is_interleaving(a, b)
+  claim is_permutation(a, b)
+
+  prove every record in a + b { a.count_of(record) == b.count_of(record) } by {
+    copies_share_a_key(a, record)
+    copies_share_a_key(b, record)
+  }
+}
+
+proof fn copies_share_a_key(stream: [Record], record: Record) {
+  claim stream.count_of(record) == of_key(stream, record.key).count_of(record)
+
+  if stream.size > 0 { copies_share_a_key(stream[..stream.size - 1], record) }
+}

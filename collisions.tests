@@ -1,0 +1,52 @@
+// Streams that were built so that one kind of fingerprint collides. No accident is likely to give
+// these, but they show how the three findings may disagree.
+
+import ./streamprint { Comparison, Finding, Record, Tally }
+import ./polynomial { base }
+import ./record as records
+import ./residue { Residue, modulus }
+
+const same: Finding = :probably_same
+const differs: Finding = :differs([0])
+
+// Works backward through the mixing, to the hash that gives this weight.
+fn weighing(weight: Residue, key: u64 = 1) -> Record {
+  var n = weight ^ (weight >> 31) ^ (weight >> 62)
+  n = n *% 0x3196_42b2_d24d_8ec3
+  n = (n ^ (n >> 27) ^ (n >> 54)) *% 0x96de_1b17_3f11_9089
+  record = Record { key, hash: (n ^ (n >> 30) ^ (n >> 60)) -% records.scrambled(key) }
+  expect records.weight(record) == weight
+  record
+}
+
+fn compared(a: [Record], b: [Record]) -> Comparison {
+  var first = Tally.new(1), second = Tally.new(1)
+  first.add_all(a)
+  second.add_all(b)
+  streamprint.compare(first.summary(), second.summary())
+}
+
+test "losing a record that weighs nothing shows in every finding" {
+  weightless = Record { key: 0x95f6_1998_0c43_36f8, hash: 0 }
+  expect records.weight(weightless) == 0
+  expect compared([weightless], [])
+    == Comparison { contents: differs, key_order: differs, order: differs }
+}
+
+test "other contents show in every finding, even if the polynomials collide" {
+  expect compared([weighing(1), weighing(0)], [weighing(0), weighing(base)])
+    == Comparison { contents: differs, key_order: differs, order: differs }
+}
+
+test "another key order shows in `order`, even if the bucket's polynomials collide" {
+  // Both streams have the value 0.
+  (first, second, other) = (weighing(0), weighing(1), weighing(modulus - base, key: 2))
+  expect compared([first, second, other], [second, other, first])
+    == Comparison { contents: same, key_order: differs, order: differs }
+}
+
+test "other contents can pass for another order, so a match is only probable" {
+  comparison = compared([weighing(1), weighing(4)], [weighing(2), weighing(3)])
+  expect comparison == Comparison { contents: same, key_order: differs, order: differs }
+  expect "{comparison}" == "key order differs in bucket 0; contents probably match"
+}
