@@ -86,33 +86,37 @@ pub inline fn KeyTable.add(edit self, key: u64, weight: Residue) {
   }
 
   at = probe(@slots, key)
-  @store(at, Slot { key, order: @slots[at].order.extended(weight) })
+  is_new = @slots[at].is_vacant()
+  store(edit @slots, at, Slot { key, order: @slots[at].order.extended(weight) })
+  if is_new {
+    @size += 1
+    reserve(edit @slots, @size)
+  }
 }
 
 // Adds the slots of the chunk that comes right after this one.
 pub fn KeyTable.join(edit self, next: [Slot]) {
-  claim if has_distinct_keys(next) {
-    every key: u64 {
-      lookup(@slots, key).is_join(lookup(old @slots, key), lookup(next, key))
-    }
-  }
+  claim if has_distinct_keys(next) { is_join_of(@slots, old @slots, next) }
 
-  // The keys arrive in the order of their slots, so they'd pile up in one long run if the table
-  // only grew as they came.
+  // The table grows now, and never in the loop. The keys arrive in the order of their slots, so
+  // they'd crowd one end of a table that only grew as they came.
   new_keys = next.count(slot => not slot.is_vacant() and @get(slot.key).count == 0)
+  prove new_keys == new_key_count(old @slots, next)
   reserve(edit @slots, @size + new_keys)
 
   for done, slot in next {
-    invariant if has_distinct_keys(next) {
-      every key: u64 {
-        lookup(@slots, key).is_join(lookup(old @slots, key), lookup(next[..done], key))
-      }
-    }
+    invariant is_sound(@slots) and @size == key_count(@slots)
+    invariant 2 * (@size + new_key_count(old @slots, next[done..])) <= @slots.size
+    invariant every key: u64 { lookup(@slots, key).count >= lookup(old @slots, key).count }
+    invariant if has_distinct_keys(next) { is_join_of(@slots, old @slots, next[..done]) }
 
     proof lookup_in_prefix(next, done)
     if slot.is_vacant() { continue }
     at = probe(@slots, slot.key)
-    @store(at, Slot { key: slot.key, order: @slots[at].order.joined(slot.order) })
+    if @slots[at].is_vacant() { @size += 1 }
+    spec before = @slots
+    store(edit @slots, at, Slot { key: slot.key, order: @slots[at].order.joined(slot.order) })
+    proof joined_one_more(old @slots, next, done, before, @slots)
   }
 }
 
@@ -143,19 +147,16 @@ pub fn KeyTable.bucket_sums(self, bucket_count: BucketCount) -> List<Residue> {
   sums
 }
 
-inline fn KeyTable.store(edit self, at: Size, slot: Slot) {
-  proved require is_place_for(@slots, slot.key, at), not slot.is_vacant()
+inline fn store(edit slots: [Slot], at: Size, slot: Slot) {
+  proved require is_sound(slots), is_place_for(slots, slot.key, at), not slot.is_vacant()
+  claim is_sound(slots) and slots.size == old slots.size
+  claim key_count(slots) == key_count(old slots) + if (old slots)[at].is_vacant() { 1 } else { 0 }
   claim every key: u64 {
-    lookup(@slots, key) == if key == slot.key { slot.order } else { lookup(old @slots, key) }
+    lookup(slots, key) == if key == slot.key { slot.order } else { lookup(old slots, key) }
   }
 
-  is_new = @slots[at].is_vacant()
-  @slots[at] = slot
-  proof stored(old @slots, @slots, at, slot)
-  if is_new {
-    @size += 1
-    reserve(edit @slots, @size)
-  }
+  slots[at] = slot
+  proof stored(old slots, slots, at, slot)
 }
 
 // Grows the table until that many keys would leave at least half of it vacant.
@@ -182,9 +183,7 @@ fn doubled(slots: [Slot]) -> List<Slot> {
     proof lookup_in_prefix(slots, done)
     if slot.is_vacant() { continue }
     at = probe(larger, slot.key)
-    spec before = larger
-    larger[at] = slot
-    proof stored(before, larger, at, slot)
+    store(edit larger, at, slot)
   }
 
   larger
@@ -195,6 +194,13 @@ fn doubled(slots: [Slot]) -> List<Slot> {
 // Whether these slots have the fingerprint of each key of that stream.
 pub spec fn are_keys_of(slots: [Slot], stream: [Record]) -> Bool {
   every key: u64 { is_order_of(lookup(slots, key), of_key(stream, key)) }
+}
+
+// Whether each key has its records from the first slots, and then those from the second.
+pub spec fn is_join_of(both: [Slot], first: [Slot], second: [Slot]) -> Bool {
+  every key: u64 {
+    lookup(both, key).is_join(lookup(first, key), lookup(second, key))
+  }
 }
 
 // What these slots hold for a key, wherever it is.

@@ -53,3 +53,13 @@ test "joining the same keys again takes no more room" {
   for _ in 0..3 { table.join(chunk.slots) }
   expect table.size == 1024 and table.slots.size == chunk.slots.size
 }
+
+test "a join leaves the table as large as adding the keys would" {
+  (own, joined) = (each(0, 8, 100), each(1, 8, 9, 1000))
+  var table = KeyTable.new(), chunk = KeyTable.new(), expected = KeyTable.new()
+  for n in 0..own { table.add(u64(n), 7) }
+  for n in own..own + joined { chunk.add(u64(n), 7) }
+  for n in 0..own + joined { expected.add(u64(n), 7) }
+  table.join(chunk.slots)
+  expect table.size == own + joined and table.slots.size == expected.slots.size
+}

@@ -25,11 +25,7 @@ pub proof fn keys_of_extended(before: [Slot], after: [Slot], stream: [Record], r
 }
 
 pub proof fn keys_of_joined(first: [Slot], second: [Slot], both: [Slot], a: [Record], b: [Record]) {
-  require are_keys_of(first, a), are_keys_of(second, b)
-  require every key: u64 {
-    lookup(both, key).is_join(lookup(first, key), lookup(second, key))
-  }
-
+  require are_keys_of(first, a), are_keys_of(second, b), is_join_of(both, first, second)
   claim are_keys_of(both, a + b)
 
   prove every key: u64 { is_order_of(lookup(both, key), of_key(a + b, key)) } by {

@@ -4,6 +4,10 @@ part of key_table
 
 spec fn key_count(slots: [Slot]) -> Int { slots.count(slot => not slot.is_vacant()) }
 
+spec fn new_key_count(slots: [Slot], next: [Slot]) -> Int {
+  next.count(slot => not slot.is_vacant() and lookup(slots, slot.key).count == 0)
+}
+
 spec fn has_same_entries(a: [Slot], b: [Slot]) -> Bool {
   key_count(a) == key_count(b) and every key: u64 { lookup(a, key) == lookup(b, key) }
 }
@@ -107,4 +111,22 @@ proof fn lookup_ignores_others(a: [Slot], b: [Slot], key: u64) {
   claim lookup(a, key) == lookup(b, key)
 
   if a.size > 0 { lookup_ignores_others(a[..a.size - 1], b[..b.size - 1], key) }
+}
+
+proof fn joined_one_more(first: [Slot], next: [Slot], done: Int, before: [Slot], after: [Slot]) {
+  require 0 <= done < next.size, not next[done].is_vacant()
+
+  spec slot = next[done]
+
+  require lookup(after, slot.key).is_join(lookup(before, slot.key), slot.order)
+  require every key: u64 { key == slot.key or lookup(after, key) == lookup(before, key) }
+
+  claim if has_distinct_keys(next) and is_join_of(before, first, next[..done]) {
+    is_join_of(after, first, next[..done + 1])
+  }
+
+  lookup_in_prefix(next, done)
+  if has_distinct_keys(next) and is_join_of(before, first, next[..done]) {
+    prove lookup(before, slot.key) == lookup(first, slot.key)
+  }
 }
