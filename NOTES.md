@@ -18,6 +18,7 @@
    is named, unless two 61-bit fingerprints collide by chance.
 7. The findings never contradict each other. A bucket that `contents` lists is listed by `key_order`
    too, and one that either lists is listed by `order`.
+8. No call hangs or panics, whatever bytes it's given, unless it adds a record to a full tally.
 
 ## Other rules
 - The numbers drawn from a record, the modulus and the base never change, since a summary saved by
@@ -27,4 +28,5 @@
 - A comparison's text gives only the most serious finding (contents, then key order, then order), and
   shows at most ten buckets. The findings list them all.
 - Equal streams give equal bytes for their summaries, but not always for their tallies.
-- Adding a record to a tally that already has 2^63 - 1 panics. Only repeated joins can get that far.
+- A tally is full at 2^63 - 1 records, and only repeated joins can get that far. `add` and `add_all`
+  require room for their records, and panic before adding any if there isn't.

@@ -20,13 +20,15 @@ pub type KeyTable { pub readonly slots: List<Slot>, pub readonly size: Size }
 
 pub fn KeyTable.new() -> KeyTable {
   claim every key: u64 { lookup(result.slots, key) == Polynomial {} }
+  claim record_count(result.slots) == 0
 
   KeyTable { slots: vacant_slots(16), size: 0 }
 }
 
 fn vacant_slots(count: Size) -> List<Slot> {
   proved require count.is_power_of_two()
-  claim result.size == count and is_sound(result) and key_count(result) == 0
+  claim result.size == count and is_sound(result)
+  claim key_count(result) == 0 and record_count(result) == 0
   claim every key: u64 { lookup(result, key) == Polynomial {} } by { lookup_of_absent(result, key) }
 
   List.filled(count, Slot {})
@@ -80,6 +82,8 @@ pub fn KeyTable.get(self, key: u64) -> Polynomial {
 
 // Adds a key's next record.
 pub inline fn KeyTable.add(edit self, key: u64, weight: Residue) {
+  proved require record_count(@slots) < Int.max_value()
+  claim record_count(@slots) == record_count(old @slots) + 1
   claim lookup(@slots, key).is_extension(lookup(old @slots, key), weight)
   claim every other: u64 {
     other == key or lookup(@slots, other) == lookup(old @slots, other)
@@ -96,6 +100,8 @@ pub inline fn KeyTable.add(edit self, key: u64, weight: Residue) {
 
 // Adds the slots of the chunk that comes right after this one.
 pub fn KeyTable.join(edit self, next: [Slot]) {
+  proved require record_count(@slots) + record_count(next) <= Int.max_value()
+  claim record_count(@slots) == record_count(old @slots) + record_count(next)
   claim if has_distinct_keys(next) { is_join_of(@slots, old @slots, next) }
 
   // The table grows now, and never in the loop. The keys arrive in the order of their slots, so
@@ -106,6 +112,7 @@ pub fn KeyTable.join(edit self, next: [Slot]) {
 
   for done, slot in next {
     invariant is_sound(@slots) and @size == key_count(@slots)
+    invariant record_count(@slots) == record_count(old @slots) + record_count(next[..done])
     invariant 2 * (@size + new_key_count(old @slots, next[done..])) <= @slots.size
     invariant every key: u64 { lookup(@slots, key).count >= lookup(old @slots, key).count }
     invariant if has_distinct_keys(next) { is_join_of(@slots, old @slots, next[..done]) }
@@ -114,6 +121,7 @@ pub fn KeyTable.join(edit self, next: [Slot]) {
     if slot.is_vacant() { continue }
     at = probe(@slots, slot.key)
     if @slots[at].is_vacant() { @size += 1 }
+    proof counts_fit(@slots, at, next, done)
     spec before = @slots
     store(edit @slots, at, Slot { key: slot.key, order: @slots[at].order.joined(slot.order) })
     proof joined_one_more(old @slots, next, done, before, @slots)
@@ -151,6 +159,8 @@ inline fn store(edit slots: [Slot], at: Size, slot: Slot) {
   proved require is_sound(slots), is_place_for(slots, slot.key, at), not slot.is_vacant()
   claim is_sound(slots) and slots.size == old slots.size
   claim key_count(slots) == key_count(old slots) + if (old slots)[at].is_vacant() { 1 } else { 0 }
+  claim record_count(slots)
+    == record_count(old slots) - (old slots)[at].order.count + slot.order.count
   claim every key: u64 {
     lookup(slots, key) == if key == slot.key { slot.order } else { lookup(old slots, key) }
   }
@@ -195,6 +205,8 @@ fn doubled(slots: [Slot]) -> List<Slot> {
 pub spec fn are_keys_of(slots: [Slot], stream: [Record]) -> Bool {
   every key: u64 { is_order_of(lookup(slots, key), of_key(stream, key)) }
 }
+
+pub spec fn record_count(slots: [Slot]) -> Int { slots.sum(slot => slot.order.count) }
 
 // Whether each key has its records from the first slots, and then those from the second.
 pub spec fn is_join_of(both: [Slot], first: [Slot], second: [Slot]) -> Bool {

@@ -12,6 +12,7 @@ pub type Count = Int where it >= 0
 pub data Polynomial { count: Count = 0, value: Residue = 0 }
 
 pub inline fn Polynomial.extended(self, item: Residue) -> Polynomial {
+  proved require @count < Int.max_value()
   claim result.is_extension(self, item)
 
   Polynomial { count: @count + 1, value: residue.multiply_add(@value, base, item) }
@@ -19,6 +20,7 @@ pub inline fn Polynomial.extended(self, item: Residue) -> Polynomial {
 
 // Returns the fingerprint of this sequence followed by the next one.
 pub fn Polynomial.joined(self, next: Polynomial) -> Polynomial {
+  proved require @count + next.count <= Int.max_value()
   claim result.is_join(self, next)
 
   Polynomial {

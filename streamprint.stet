@@ -6,6 +6,9 @@
 
 pub module
 
+must not panic
+must terminate
+
 part comparison, encoding, proofs/buckets, proofs/comparison
 
 import ./key_table { KeyTable }
@@ -30,12 +33,14 @@ pub fn bucket_of(key: u64, bucket_count: BucketCount = default_bucket_count) -> 
 data Bucket { contents: Residue = 0, order: Polynomial = Polynomial {} }
 
 inline fn Bucket.extended(self, weight: Residue) -> Bucket {
+  proved require @order.count < Int.max_value()
   claim result.is_extension(self, weight)
 
   Bucket { contents: residue.add(@contents, weight), order: @order.extended(weight) }
 }
 
 fn Bucket.joined(self, next: Bucket) -> Bucket {
+  proved require @order.count + next.order.count <= Int.max_value()
   claim result.is_join(self, next)
 
   Bucket { contents: residue.add(@contents, next.contents), order: @order.joined(next.order) }
@@ -43,6 +48,9 @@ fn Bucket.joined(self, next: Bucket) -> Bucket {
 
 // The running fingerprints of a stream, or of one chunk of it.
 pub type Tally { order: Polynomial, buckets: List<Bucket>, keys: KeyTable? } where buckets.size >= 1
+  // No bucket or key can have more records than the total, so only the total can overflow.
+  claim record_count_of(@buckets) == @order.count
+  claim if @keys is some(keys) { key_table.record_count(keys.slots) == @order.count }
   claim every pub method {
     @bucket_count() == (old self).bucket_count()
       and @tracks_key_order() == (old self).tracks_key_order()
@@ -85,8 +93,10 @@ pub fn Tally.bucket_count(self) -> BucketCount { @buckets.size }
 
 pub fn Tally.tracks_key_order(self) -> Bool { @keys is not none }
 
-// Adds the stream's next record.
+// Adds the stream's next record. Only repeated joins can leave a tally too full for that.
 pub inline fn Tally.add(edit self, record: Record) {
+  require @record_count() < Int.max_value()
+  claim @record_count() == (old self).record_count() + 1
   claim every stream: Stream {
     if (old self).describes(stream.records) { @describes(stream.records + [record]) }
   } by {
@@ -108,11 +118,14 @@ const lookahead = 16
 
 // Adds the stream's next records, in order. With many keys, this is faster than calling `add`.
 pub fn Tally.add_all(edit self, batch: [Record]) {
+  require @record_count() <= Int.max_value() - batch.size
+  claim @record_count() == (old self).record_count() + batch.size
   claim every stream: Stream {
     if (old self).describes(stream.records) { @describes(stream.records + batch) }
   }
 
   for at, record in batch {
+    invariant @record_count() == (old self).record_count() + at
     invariant every stream: Stream {
       if (old self).describes(stream.records) { @describes(stream.records + batch[..at]) }
     }
@@ -151,6 +164,7 @@ pub fn Tally.join(edit self, next: Tally) fails JoinError {
 
   @order = @order.joined(next.order)
   @buckets = List.filled_by(@buckets.size, at => @buckets[at].joined(next.buckets[at]))
+  proof counts_of_joined(old @buckets, next.buckets, @buckets)
   if edit @keys is some(keys) and next.keys is some(next_keys) { keys.join(next_keys.slots) }
 
   prove every a: Stream {

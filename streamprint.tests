@@ -45,6 +45,21 @@ test "a long batch is the same as its records one by one" {
   expect tally_of(stream).summary() == tally.summary()
 }
 
+test "a tally can be filled to its last record, and then saved and compared" {
+  record = Record { key: 1, hash: 2 }
+  var tally = tally_of([record])
+  for _ in 0..62 {
+    tally.join(tally)
+    tally.add_all([record])
+  }
+
+  tally.add_all([])
+  tally.join(Tally.new(3))
+  received = Tally.decode(tally.encode()).summary()
+  expect received.record_count() == Int.max_value() and received == tally.summary()
+  expect compare(received, Tally.new(3).summary()).contents == :differs([bucket_of(1, 3)])
+}
+
 test "a join is refused once the records can't be counted" {
   // Doubling and adding one, 63 times over, makes a stream of 2^63 - 1 records.
   record = Record { key: 1, hash: 2 }

@@ -55,3 +55,19 @@ proof fn buckets_of_joined(
     streams.order_of_joined(first[at].order, second[at].order, both[at].order, in_a, in_b)
   }
 }
+
+spec fn record_count_of(buckets: [Bucket]) -> Int { buckets.sum(bucket => bucket.order.count) }
+
+proof fn counts_of_joined(first: [Bucket], second: [Bucket], both: [Bucket]) {
+  require first.size == both.size, second.size == both.size
+  require every at in 0..both.size {
+    both[at].order.count == first[at].order.count + second[at].order.count
+  }
+
+  claim record_count_of(both) == record_count_of(first) + record_count_of(second)
+
+  last = both.size - 1
+  if last >= 0 {
+    counts_of_joined(first[..last], second[..last], both[..last])
+  }
+}

@@ -9,7 +9,9 @@ spec fn new_key_count(slots: [Slot], next: [Slot]) -> Int {
 }
 
 spec fn has_same_entries(a: [Slot], b: [Slot]) -> Bool {
-  key_count(a) == key_count(b) and every key: u64 { lookup(a, key) == lookup(b, key) }
+  key_count(a) == key_count(b)
+    and record_count(a) == record_count(b)
+    and every key: u64 { lookup(a, key) == lookup(b, key) }
 }
 
 spec fn home_of(key: u64, slot_count: Int) -> Int {
@@ -129,4 +131,10 @@ proof fn joined_one_more(first: [Slot], next: [Slot], done: Int, before: [Slot],
   if has_distinct_keys(next) and is_join_of(before, first, next[..done]) {
     prove lookup(before, slot.key) == lookup(first, slot.key)
   }
+}
+
+proof fn counts_fit(slots: [Slot], at: Int, next: [Slot], done: Int) {
+  require 0 <= at < slots.size, 0 <= done < next.size
+  claim slots[at].order.count <= record_count(slots)
+  claim record_count(next[..done]) + next[done].order.count <= record_count(next)
 }
