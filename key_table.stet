@@ -27,7 +27,8 @@ pub fn KeyTable.new() -> KeyTable {
 
 fn vacant_slots(count: Size) -> List<Slot> {
   proved require count.is_power_of_two()
-  claim result.size == count and is_sound(result)
+  claim result.size == count
+  claim is_sound(result)
   claim key_count(result) == 0 and record_count(result) == 0
   claim every key: u64 { lookup(result, key) == Polynomial {} } by { lookup_of_absent(result, key) }
 
@@ -47,27 +48,26 @@ inline fn home(key: u64, slot_count: Size) -> Size {
 inline fn probe(slots: [Slot], key: u64) -> Size {
   proved require is_sound(slots), key_count(slots) < slots.size
   claim is_place_for(slots, key, result) and slots[result].order == lookup(slots, key)
-  claim terminates
 
+  spec start = home_of(key, slots.size)
   var at = home(key, slots.size)
-  while slots[at].key != key and not slots[at].is_vacant() {
+  for step in 0..slots.size {
+    invariant at == start + step or at == start + step - slots.size
     invariant every passed in 0..slots.size {
-      if is_between(home_of(key, slots.size), passed, at) {
+      if is_between(start, passed, at) or step == slots.size {
         slots[passed].key != key and not slots[passed].is_vacant()
       }
     }
 
-    decreases if at >= home_of(key, slots.size) {
-      home_of(key, slots.size) + slots.size - at
-    } else {
-      home_of(key, slots.size) - at
+    if slots[at].key == key or slots[at].is_vacant() {
+      proof lookup_at_place(slots, key, at)
+      return at
     }
 
     at = (at + 1) & (slots.size - 1)
   }
 
-  proof lookup_at_place(slots, key, at)
-  at
+  never  // Some slot is vacant.
 }
 
 // Starts loading a key's slot, so that it's in the cache when it's needed.
@@ -93,8 +93,8 @@ pub inline fn KeyTable.add(edit self, key: u64, weight: Residue) {
   is_new = @slots[at].is_vacant()
   store(edit @slots, at, Slot { key, order: @slots[at].order.extended(weight) })
   if is_new {
+    reserve(edit @slots, @size + 1)
     @size += 1
-    reserve(edit @slots, @size)
   }
 }
 
@@ -171,6 +171,7 @@ inline fn store(edit slots: [Slot], at: Size, slot: Slot) {
 
 // Grows the table until that many keys would leave at least half of it vacant.
 fn reserve(edit slots: List<Slot>, wanted: Size) {
+  require slots.size > 0
   proved require is_sound(slots)
   claim is_sound(slots) and has_same_entries(slots, old slots)
   claim slots.size >= max(2 * wanted, old slots.size)
@@ -184,7 +185,8 @@ fn reserve(edit slots: List<Slot>, wanted: Size) {
 
 fn doubled(slots: [Slot]) -> List<Slot> {
   proved require is_sound(slots)
-  claim result.size == 2 * slots.size and is_sound(result) and has_same_entries(result, slots)
+  claim result.size == 2 * slots.size
+  claim is_sound(result) and has_same_entries(result, slots)
 
   var larger = vacant_slots(2 * slots.size)
   for done, slot in slots {
