@@ -28,11 +28,20 @@ const summary_seed: u64 = 2
 // Returns bytes for a worker to send to whoever joins the chunks. Equal streams needn't give equal
 // bytes, so compare their summaries.
 pub fn Tally.encode(self) -> List<u8> {
-  keys = @keys.map(table => table.slots.filter(slot => not slot.is_vacant()))
-  with_checksum(bytes.encode(SavedTally { order: @order, buckets: @buckets, keys }), tally_seed)
+  claim @is_encoded_as(result)
+
+  saved = SavedTally { order: @order, buckets: @buckets, keys: @keys.map(table => table.entries()) }
+  prove saved.is_from(self)
+  with_checksum(bytes.encode(saved), tally_seed)
 }
 
 pub fn Tally.decode(encoded: [u8]) -> Tally fails Unreadable {
+  claim every sent: Tally {
+    if sent.is_encoded_as(encoded) { succeeds and result.has_fingerprints_of(sent) }
+  }
+
+  claim if succeeds { has_checksum(encoded, tally_seed) }
+
   saved = bytes.try_decode<SavedTally>(checked(encoded, tally_seed)) else fail Unreadable {}
   if not buckets_add_up(saved.buckets, saved.order) { fail Unreadable {} }
 
@@ -41,11 +50,19 @@ pub fn Tally.decode(encoded: [u8]) -> Tally fails Unreadable {
 }
 
 pub fn Summary.encode(self) -> List<u8> {
+  claim @is_encoded_as(result)
+
   saved = SavedSummary { order: @order, buckets: @buckets, key_order: @key_order }
   with_checksum(bytes.encode(saved), summary_seed)
 }
 
 pub fn Summary.decode(encoded: [u8]) -> Summary fails Unreadable {
+  claim every sent: Summary {
+    if sent.is_encoded_as(encoded) { succeeds and identical(result, sent) }
+  }
+
+  claim if succeeds { has_checksum(encoded, summary_seed) }
+
   saved = bytes.try_decode<SavedSummary>(checked(encoded, summary_seed)) else fail Unreadable {}
   if not buckets_add_up(saved.buckets, saved.order) { fail Unreadable {} }
   if saved.key_order is some(sums) and sums.size != saved.buckets.size { fail Unreadable {} }
@@ -54,6 +71,8 @@ pub fn Summary.decode(encoded: [u8]) -> Summary fails Unreadable {
 }
 
 fn with_checksum(take body: List<u8>, seed: u64) -> List<u8> {
+  claim has_checksum(result, seed) and result[..result.size - 8] == old body
+
   checksum = xxh.xxh64(body, seed)
   body.put_le64(checksum)
   body
@@ -61,6 +80,9 @@ fn with_checksum(take body: List<u8>, seed: u64) -> List<u8> {
 
 // Returns the bytes before the checksum.
 fn checked(encoded: [u8], seed: u64) -> [u8] fails Unreadable {
+  claim succeeds == has_checksum(encoded, seed)
+  claim if succeeds { result == encoded[..encoded.size - 8] }
+
   if encoded.size < 8 { fail Unreadable {} }
   body = encoded[..encoded.size - 8]
   if encoded.le64(body.size) != xxh.xxh64(body, seed) { fail Unreadable {} }
@@ -75,9 +97,48 @@ fn buckets_add_up(buckets: [Bucket], whole: Polynomial) -> Bool {
 
 fn table_of(slots: [Slot], whole: Polynomial) -> KeyTable fails Unreadable {
   if slots.sum(slot => i128(slot.order.count)) != whole.count { fail Unreadable {} }
+  KeyTable.of_entries(slots) else fail Unreadable {}
+}
 
-  var table = KeyTable.new()
-  table.join(slots)
-  if table.size != slots.size { fail Unreadable {} }  // A key is there twice, or has no records.
-  table
+// The claims above are written in terms of these definitions, which are never compiled.
+
+// Whether these are bytes that `encode` could return for this tally.
+pub spec fn Tally.is_encoded_as(self, encoded: [u8]) -> Bool {
+  has_checksum(encoded, tally_seed) and any saved: SavedTally {
+    bytes.spells(encoded[..encoded.size - 8], saved) and saved.is_from(self)
+  }
+}
+
+pub spec fn Summary.is_encoded_as(self, encoded: [u8]) -> Bool {
+  has_checksum(encoded, summary_seed) and any saved: SavedSummary {
+    bytes.spells(encoded[..encoded.size - 8], saved) and saved.is_from(self)
+  }
+}
+
+// Whether two tallies differ at most in which slots their keys are in.
+pub spec fn Tally.has_fingerprints_of(self, other: Tally) -> Bool {
+  @order == other.order
+    and @buckets == other.buckets
+    and (@keys is none) == (other.keys is none)
+    and if @keys is some(keys) and other.keys is some(other_keys) {
+      key_table.has_same_orders(keys.slots, other_keys.slots)
+    }
+}
+
+spec fn has_checksum(encoded: [u8], seed: u64) -> Bool {
+  encoded.size >= 8
+    and encoded.le64(encoded.size - 8) == xxh.xxh64_spec(encoded[..encoded.size - 8], seed)
+}
+
+spec fn SavedTally.is_from(self, tally: Tally) -> Bool {
+  @order == tally.order
+    and @buckets == tally.buckets
+    and (@keys is none) == (tally.keys is none)
+    and if @keys is some(entries) and tally.keys is some(table) {
+      key_table.are_entries_of(entries, table.slots)
+    }
+}
+
+spec fn SavedSummary.is_from(self, summary: Summary) -> Bool {
+  @order == summary.order and @buckets == summary.buckets and @key_order == summary.key_order
 }

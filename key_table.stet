@@ -103,6 +103,7 @@ pub fn KeyTable.join(edit self, next: [Slot]) {
   proved require record_count(@slots) + record_count(next) <= Int.max_value()
   claim record_count(@slots) == record_count(old @slots) + record_count(next)
   claim if has_distinct_keys(next) { is_join_of(@slots, old @slots, next) }
+  claim if has_distinct_keys(next) { @size == old @size + new_key_count(old @slots, next) }
 
   // The table grows now, and never in the loop. The keys arrive in the order of their slots, so
   // they'd crowd one end of a table that only grew as they came.
@@ -113,19 +114,47 @@ pub fn KeyTable.join(edit self, next: [Slot]) {
   for done, slot in next {
     invariant is_sound(@slots) and @size == key_count(@slots)
     invariant record_count(@slots) == record_count(old @slots) + record_count(next[..done])
-    invariant 2 * (@size + new_key_count(old @slots, next[done..])) <= @slots.size
+    invariant 2 * (old @size + new_keys) <= @slots.size
+    invariant @size <= old @size + new_key_count(old @slots, next[..done])
     invariant every key: u64 { lookup(@slots, key).count >= lookup(old @slots, key).count }
     invariant if has_distinct_keys(next) { is_join_of(@slots, old @slots, next[..done]) }
+    invariant if has_distinct_keys(next) {
+      @size == old @size + new_key_count(old @slots, next[..done])
+    }
 
     proof lookup_in_prefix(next, done)
+    proof counts_in_prefix(old @slots, next, done)
     if slot.is_vacant() { continue }
     at = probe(@slots, slot.key)
     if @slots[at].is_vacant() { @size += 1 }
-    proof counts_fit(@slots, at, next, done)
+    proof slot_count_fits(@slots, at)
     spec before = @slots
     store(edit @slots, at, Slot { key: slot.key, order: @slots[at].order.joined(slot.order) })
     proof joined_one_more(old @slots, next, done, before, @slots)
   }
+}
+
+// Returns the slots that aren't vacant.
+pub fn KeyTable.entries(self) -> List<Slot> {
+  claim are_entries_of(result, @slots)
+
+  proof vacant_slots_can_go(@slots)
+  @slots.filter(slot => not slot.is_vacant())
+}
+
+// Builds a table from another's entries. Returns none if a key is there twice, or has no records.
+pub fn KeyTable.of_entries(entries: [Slot]) -> KeyTable? {
+  proved require record_count(entries) <= Int.max_value()
+  claim if are_entries(entries) {
+    result is some(table) and has_same_orders(table.slots, entries)
+  }
+
+  claim if result is some(table) { record_count(table.slots) == record_count(entries) }
+
+  var table = KeyTable.new()
+  prove if are_entries(entries) { new_key_count(table.slots, entries) == entries.size }
+  table.join(entries)
+  if table.size == entries.size { table } else { none }
 }
 
 // Adds up the keys' polynomials in each bucket. A sum doesn't depend on how keys were interleaved.
@@ -209,6 +238,20 @@ pub spec fn are_keys_of(slots: [Slot], stream: [Record]) -> Bool {
 }
 
 pub spec fn record_count(slots: [Slot]) -> Int { slots.sum(slot => slot.order.count) }
+
+pub spec fn has_same_orders(a: [Slot], b: [Slot]) -> Bool {
+  every key: u64 { lookup(a, key) == lookup(b, key) }
+}
+
+pub spec fn are_entries(entries: [Slot]) -> Bool {
+  has_distinct_keys(entries) and every entry in entries { not entry.is_vacant() }
+}
+
+pub spec fn are_entries_of(entries: [Slot], slots: [Slot]) -> Bool {
+  are_entries(entries)
+    and has_same_orders(entries, slots)
+    and record_count(entries) == record_count(slots)
+}
 
 // Whether each key has its records from the first slots, and then those from the second.
 pub spec fn is_join_of(both: [Slot], first: [Slot], second: [Slot]) -> Bool {

@@ -185,6 +185,7 @@ pub fn Tally.join(edit self, next: Tally) fails JoinError {
 // A stream's finished fingerprints. Its size depends only on the number of buckets.
 pub type Summary { order: Polynomial, buckets: List<Bucket>, key_order: List<Residue>? }
   where buckets.size >= 1 and if key_order is some(sums) { sums.size == buckets.size }
+  claim record_count_of(@buckets) == @order.count
 
 // Returns the fingerprints of the records so far. More can still be added afterward.
 pub fn Tally.summary(self) -> Summary {

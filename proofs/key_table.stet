@@ -9,9 +9,7 @@ spec fn new_key_count(slots: [Slot], next: [Slot]) -> Int {
 }
 
 spec fn has_same_entries(a: [Slot], b: [Slot]) -> Bool {
-  key_count(a) == key_count(b)
-    and record_count(a) == record_count(b)
-    and every key: u64 { lookup(a, key) == lookup(b, key) }
+  key_count(a) == key_count(b) and record_count(a) == record_count(b) and has_same_orders(a, b)
 }
 
 spec fn home_of(key: u64, slot_count: Int) -> Int {
@@ -133,8 +131,36 @@ proof fn joined_one_more(first: [Slot], next: [Slot], done: Int, before: [Slot],
   }
 }
 
-proof fn counts_fit(slots: [Slot], at: Int, next: [Slot], done: Int) {
-  require 0 <= at < slots.size, 0 <= done < next.size
+proof fn slot_count_fits(slots: [Slot], at: Int) {
+  require 0 <= at < slots.size
   claim slots[at].order.count <= record_count(slots)
-  claim record_count(next[..done]) + next[done].order.count <= record_count(next)
+}
+
+proof fn counts_in_prefix(slots: [Slot], next: [Slot], at: Int) {
+  require 0 <= at < next.size
+
+  spec is_new = not next[at].is_vacant() and lookup(slots, next[at].key).count == 0
+  claim record_count(next[..at + 1]) == record_count(next[..at]) + next[at].order.count
+  claim record_count(next[..at + 1]) <= record_count(next)
+  claim new_key_count(slots, next[..at + 1])
+    == new_key_count(slots, next[..at]) + if is_new { 1 } else { 0 }
+  claim new_key_count(slots, next[..at + 1]) <= new_key_count(slots, next)
+}
+
+proof fn vacant_slots_can_go(slots: [Slot]) {
+  require has_distinct_keys(slots)
+  claim are_entries_of(slots.filter(slot => not slot.is_vacant()), slots)
+
+  if slots.last() is some(last) {
+    earlier = slots[..slots.size - 1]
+    kept = earlier.filter(slot => not slot.is_vacant())
+    vacant_slots_can_go(earlier)
+    lookup_in_prefix(slots, slots.size - 1)
+    if not last.is_vacant() {
+      prove slots.filter(slot => not slot.is_vacant()) == kept + [last]
+      prove every at in 0..kept.size { kept[at].key != last.key } by { lookup_of_present(kept, at) }
+      prove has_distinct_keys(kept + [last])
+      lookup_in_prefix(kept + [last], kept.size)
+    }
+  }
 }
