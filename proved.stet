@@ -4,72 +4,96 @@
 import ./streamprint { BucketCount, Comparison, Record, Summary, Tally }
 import ./streams { Stream, is_interleaving }
 
-spec fn flattened(chunks: [List<Record>]) -> [Record] {
-  last = chunks.last() else return []
-  flattened(chunks[..chunks.size - 1]) + last
+// Every way to arrive at a tally. Joins can be grouped in any way, and a tally can be sent as bytes
+// at any point.
+pub type History =
+  | started
+  | added(History, Record)
+  | added_all(History, List<Record>)
+  | joined(History, History)
+  | sent(History)
+
+spec fn stream_of(history: History) -> [Record] {
+  match history {
+    :started => []
+    :added(earlier, record) => stream_of(earlier) + [record]
+    :added_all(earlier, batch) => stream_of(earlier) + batch
+    :joined(first, second) => stream_of(first) + stream_of(second)
+    :sent(earlier) => stream_of(earlier)
+  }
 }
 
-// Tallies each chunk by itself, and joins the tallies.
-pub fn summarize(chunks: [List<Record>], bucket_count: BucketCount) -> Summary {
-  claim if succeeds { result.describes(flattened(chunks)) }
+fn tally_of(history: History, bucket_count: BucketCount, tracks_key_order: Bool) -> Tally {
+  claim if succeeds { result.describes(stream_of(history)) }
+  claim if succeeds { result.record_count() == stream_of(history).size }
   claim if succeeds {
-    result.bucket_count() == bucket_count and result.tracks_key_order()
+    result.bucket_count() == bucket_count and result.tracks_key_order() == tracks_key_order
   }
 
-  claim if fails { flattened(chunks).size > Int.max_value() }
+  claim if fails { stream_of(history).size > Int.max_value() }
 
-  var whole = Tally.new(bucket_count)
-  for done, chunk in chunks {
-    invariant whole.describes(flattened(chunks[..done]))
-    invariant whole.bucket_count() == bucket_count and whole.tracks_key_order()
+  match history {
+    :started => Tally.new(bucket_count, tracks_key_order)
+    :added(earlier, record) => {
+      var tally = tally_of(earlier, bucket_count, tracks_key_order)
+      tally.add(record)
+      tally
+    }
+    :added_all(earlier, batch) => {
+      var tally = tally_of(earlier, bucket_count, tracks_key_order)
+      tally.add_all(batch)
+      tally
+    }
+    :joined(first, second) => {
+      var tally = tally_of(first, bucket_count, tracks_key_order)
+      tally.join(tally_of(second, bucket_count, tracks_key_order))
+      tally
+    }
+    :sent(earlier) => Tally.decode(tally_of(earlier, bucket_count, tracks_key_order).encode())
+  }
+}
 
-    var tally = Tally.new(bucket_count)
-    tally.add_all(chunk)
+// One side of a comparison. The two sides needn't agree on any of this.
+pub data Side { history: History, tracks_key_order: Bool, sends_summary: Bool }
 
-    proof prefix_is_shorter(chunks, done + 1)
-    whole.join(tally)
+fn summary_of(side: Side, bucket_count: BucketCount) -> Summary {
+  claim if succeeds { result.describes(stream_of(side.history)) }
+  claim if succeeds { result.record_count() == stream_of(side.history).size }
+  claim if succeeds {
+    result.bucket_count() == bucket_count and result.tracks_key_order() == side.tracks_key_order
   }
 
-  whole.summary()
+  claim if fails { stream_of(side.history).size > Int.max_value() }
+
+  summary = tally_of(side.history, bucket_count, side.tracks_key_order).summary()
+  if side.sends_summary { Summary.decode(summary.encode()) } else { summary }
 }
 
-proof fn prefix_is_shorter(chunks: [List<Record>], count: Int) {
-  require 0 <= count <= chunks.size
-  claim flattened(chunks[..count]).size <= flattened(chunks).size
-
-  if count < chunks.size { prefix_is_shorter(chunks[..chunks.size - 1], count) }
-}
-
-pub fn compare_chunks(
-  a: [List<Record>],
-  b: [List<Record>],
-  bucket_count: BucketCount,
-) -> Comparison {
-  spec x = flattened(a)
-  spec y = flattened(b)
+pub fn compare_sides(a: Side, b: Side, bucket_count: BucketCount) -> Comparison {
+  spec x = stream_of(a.history)
+  spec y = stream_of(b.history)
 
   claim if x.size <= Int.max_value() and y.size <= Int.max_value() { succeeds }
+  claim if succeeds {
+    (result.key_order is not none) == (a.tracks_key_order and b.tracks_key_order)
+  }
 
   // Equal streams match, wherever they were cut.
   claim if succeeds and x == y {
     result.contents is :probably_same
-      and result.key_order is some(:probably_same)
+      and result.key_order is none | some(:probably_same)
       and result.order is :probably_same
   }
 
   // Reordering never changes the contents, and interleaving keys never changes the key order.
   claim if succeeds and is_permutation(x, y) { result.contents is :probably_same }
-  claim if succeeds and is_interleaving(x, y) { result.key_order is some(:probably_same) }
+  claim if succeeds and is_interleaving(x, y) { result.key_order is none | some(:probably_same) }
 
   claim if succeeds { result.has_only_real_differences(x, y, bucket_count) }
   claim if succeeds { result.names_every_miscount(x, y, bucket_count) }
   claim if succeeds { result.reports_unequal_fingerprints(x, y, bucket_count) }
-  claim if succeeds {
-    result.lists_buckets_in_order(bucket_count) and result.has_nested_findings()
-  }
+  claim if succeeds { result.lists_buckets_in_order(bucket_count) }
+  claim if succeeds { result.has_nested_findings() }
 
-  first = summarize(a, bucket_count)
-  second = summarize(b, bucket_count)
-
-  streamprint.compare(first, second)
+  streamprint.compare(summary_of(a, bucket_count), summary_of(b, bucket_count))
 }
