@@ -2,7 +2,7 @@
 // its proofs, and users can't import it.
 
 import ./streamprint { BucketCount, Comparison, Record, Summary, Tally }
-import ./streams { Stream, is_interleaving }
+import ./streams { Shares, is_interleaving }
 
 // Every way to arrive at a tally. Joins can be grouped in any way, and a tally can be sent as bytes
 // at any point.
@@ -88,6 +88,16 @@ pub fn compare_sides(a: Side, b: Side, bucket_count: BucketCount) -> Comparison 
   // Reordering never changes the contents, and interleaving keys never changes the key order.
   claim if succeeds and is_permutation(x, y) { result.contents is :probably_same }
   claim if succeeds and is_interleaving(x, y) { result.key_order is none | some(:probably_same) }
+
+  // Workers that each took their own keys can be joined in any order.
+  claim every shares: Shares {
+    if succeeds and shares.split_by_key(x) and y == shares.joined() {
+      result.contents is :probably_same and result.key_order is none | some(:probably_same)
+    }
+  } by {
+    streams.split_is_interleaving(x, shares)
+    streams.interleaving_is_reordering(x, y)
+  }
 
   claim if succeeds { result.has_only_real_differences(x, y, bucket_count) }
   claim if succeeds { result.names_every_miscount(x, y, bucket_count) }

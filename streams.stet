@@ -58,6 +58,28 @@ pub spec fn is_interleaving(a: [Record], b: [Record]) -> Bool {
   every key: u64 { of_key(a, key) == of_key(b, key) }
 }
 
+// The records that each worker took, in the order that their tallies were joined.
+pub spec data Shares { workers: List<List<Record>> }
+
+pub spec fn Shares.joined(self) -> [Record] { flattened(@workers) }
+
+spec fn flattened(parts: [List<Record>]) -> [Record] {
+  last = parts.last() else return []
+  flattened(parts[..parts.size - 1]) + last
+}
+
+// Whether each key of the stream went whole to one worker. The workers' order plays no part in
+// this.
+pub spec fn Shares.split_by_key(self, stream: [Record]) -> Bool {
+  every key: u64 {
+    any owner in 0..@workers.size {
+      every at in 0..@workers.size {
+        of_key(@workers[at], key) == if at == owner { of_key(stream, key) } else { [] }
+      }
+    }
+  }
+}
+
 // The sum of each key's order value. A new record changes just its own key's part of it.
 pub spec fn key_order_total(stream: [Record]) -> Int {
   last = stream.last() else return 0

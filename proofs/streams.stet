@@ -115,3 +115,30 @@ proof fn copies_share_a_key(stream: [Record], record: Record) {
 
   if stream.size > 0 { copies_share_a_key(stream[..stream.size - 1], record) }
 }
+
+pub proof fn split_is_interleaving(stream: [Record], shares: Shares) {
+  require shares.split_by_key(stream)
+  claim is_interleaving(stream, shares.joined())
+
+  prove every key: u64 { of_key(stream, key) == of_key(shares.joined(), key) } by {
+    prove every owner in 0..shares.workers.size {
+      if every at in 0..shares.workers.size {
+        of_key(shares.workers[at], key) == if at == owner { of_key(stream, key) } else { [] }
+      } {
+        of_key(stream, key) == of_key(shares.joined(), key)
+      }
+    } by {
+      key_of_one_part(shares.workers, key, owner, of_key(stream, key))
+    }
+  }
+}
+
+proof fn key_of_one_part(parts: [List<Record>], key: u64, owner: Int, own: [Record]) {
+  require every at in 0..parts.size {
+    of_key(parts[at], key) == if at == owner { own } else { [] }
+  }
+
+  claim of_key(flattened(parts), key) == if 0 <= owner < parts.size { own } else { [] }
+
+  if parts.size > 0 { key_of_one_part(parts[..parts.size - 1], key, owner, own) }
+}

@@ -129,6 +129,29 @@ test "interleaving keys never changes the key order" (
   expect comparison == expected(source, copied, bucket_count)
 }
 
+test "workers that each took their own keys can be joined in any order" (
+  pairs: List<(Small, Small)>,
+  accidents: List<Accident>,
+  owners: [Small; 6],
+  arrivals: [u8; 6],
+  tracks_keys: Bool,
+) {
+  source = pairs.map(((key, hash)) => Record { key, hash })
+  copied = each(source, after_accidents(source, accidents))
+
+  var whole = Tally.new(3, tracks_keys)
+  for worker in [0, 1, 2, 3, 4, 5].sorted_by(worker => arrivals[worker]) {
+    var tally = Tally.new(3, tracks_keys)
+    tally.add_all(copied.filter(record => owners[Int(record.key)] == worker))
+    whole.join(Tally.decode(tally.encode()))
+  }
+
+  comparison = streamprint.compare(summary_of(source, 3, 4), whole.summary())
+  model = expected(source, copied, 3)
+  expect comparison.contents == model.contents
+  expect comparison.key_order == if tracks_keys { model.key_order } else { none }
+}
+
 test "a tally that doesn't track keys still gets the other answers" (
   a: List<(Small, Small)>,
   b: List<(Small, Small)>,
