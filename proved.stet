@@ -2,7 +2,7 @@
 // its proofs, and users can't import it.
 
 import ./streamprint { BucketCount, Comparison, Record, Summary, Tally }
-import ./streams { Shares, is_interleaving }
+import ./streams { Shares, Slip, bucket_for, is_interleaving }
 
 // Every way to arrive at a tally. Joins can be grouped in any way, and a tally can be sent as bytes
 // at any point.
@@ -97,6 +97,26 @@ pub fn compare_sides(a: Side, b: Side, bucket_count: BucketCount) -> Comparison 
   } by {
     streams.split_is_interleaving(x, shares)
     streams.interleaving_is_reordering(x, y)
+  }
+
+  // The smallest accidents can't make the fingerprints collide, in a stream of any length.
+  claim every slip: Slip {
+    if succeeds and slip.is_change(x, y) {
+      result.contents.lists(bucket_for(slip.first.key, bucket_count))
+    }
+  } by {
+    streams.change_shows(slip, x, y, bucket_count)
+  }
+
+  claim every slip: Slip {
+    if succeeds and slip.is_swap(x, y) {
+      result.order is :differs(_)
+        and if slip.first.key == slip.second.key and result.key_order is some(found) {
+          found.lists(bucket_for(slip.first.key, bucket_count))
+        }
+    }
+  } by {
+    streams.swap_shows(slip, x, y, bucket_count)
   }
 
   claim if succeeds { result.has_only_real_differences(x, y, bucket_count) }

@@ -1,7 +1,7 @@
 // What each fingerprint of a stream is, written as plainly as possible for the claims to use. None
 // of this is compiled.
 
-part proofs/streams
+part proofs/streams, proofs/slips
 
 import ./polynomial { Polynomial, base }
 import ./record as records { BucketCount, Record }
@@ -107,4 +107,21 @@ pub spec fn key_orders_differ(a: [Record], b: [Record]) -> Bool {
 
 pub spec fn orders_differ(a: [Record], b: [Record]) -> Bool {
   a.size != b.size or order_value(a) != order_value(b)
+}
+
+// An accident with two records that have different weights, at one place in a stream.
+pub spec data Slip { before: List<Record>, first: Record, second: Record, after: List<Record> }
+
+// Whether the second record took the place of the first.
+pub spec fn Slip.is_change(self, x: [Record], y: [Record]) -> Bool {
+  weight_of(@first) != weight_of(@second)
+    and x == @before + [@first] + @after
+    and y == @before + [@second] + @after
+}
+
+// Whether the two were neighbors, and traded places.
+pub spec fn Slip.is_swap(self, x: [Record], y: [Record]) -> Bool {
+  weight_of(@first) != weight_of(@second)
+    and x == @before + [@first, @second] + @after
+    and y == @before + [@second, @first] + @after
 }
