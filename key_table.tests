@@ -63,3 +63,37 @@ test "a join leaves the table as large as adding the keys would" {
   table.join(chunk.slots)
   expect table.size == own + joined and table.slots.size == expected.slots.size
 }
+
+// README.md promises 48 to 96 bytes for each key, and a slot takes 24.
+test "a table has from two to four slots for each key" {
+  var table = KeyTable.new()
+  for n in 0..5000 {
+    table.add(u64(n), 7)
+    expect 2 * table.size <= table.slots.size <= max(4 * table.size, 16)
+  }
+}
+
+// How many other slots are passed, in all, to find each key once.
+fn KeyTable.slots_passed(self) -> Int {
+  var total = 0
+  for at, slot in @slots {
+    if not slot.is_vacant() {
+      total += (at - home(slot.key, @slots.size)).floor_mod(@slots.size)
+    }
+  }
+
+  total
+}
+
+// Random keys in a table that's half full pass half a slot each.
+test "keys that follow a pattern, or all share a bucket, don't pile up" {
+  stride: u64 = each(1, 1 << 12, 1 << 32, 1 << 44)
+  bucket_count = each(1, 16)
+  var table = KeyTable.new(), key: u64 = 0
+  while table.size < 2048 {
+    if records.bucket_of(key, bucket_count) == 0 { table.add(key, 7) }
+    key += stride
+  }
+
+  expect table.slots_passed() < table.size
+}
