@@ -31,7 +31,6 @@ pub fn Tally.encode(self) -> List<u8> {
   claim @is_encoded_as(result)
 
   saved = SavedTally { order: @order, buckets: @buckets, keys: @keys.map(table => table.entries()) }
-  prove saved.is_from(self)
   with_checksum(bytes.encode(saved), tally_seed)
 }
 

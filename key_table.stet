@@ -112,8 +112,9 @@ pub fn KeyTable.join(edit self, next: [Slot]) {
   reserve(edit @slots, @size + new_keys)
 
   for done, slot in next {
-    invariant is_sound(@slots) and @size == key_count(@slots)
     invariant record_count(@slots) == record_count(old @slots) + record_count(next[..done])
+
+    // There's room for every new key, so each probe finds a vacant slot.
     invariant 2 * (old @size + new_keys) <= @slots.size
     invariant @size <= old @size + new_key_count(old @slots, next[..done])
     invariant every key: u64 { lookup(@slots, key).count >= lookup(old @slots, key).count }
@@ -152,7 +153,6 @@ pub fn KeyTable.of_entries(entries: [Slot]) -> KeyTable? {
   claim if result is some(table) { record_count(table.slots) == record_count(entries) }
 
   var table = KeyTable.new()
-  prove if are_entries(entries) { new_key_count(table.slots, entries) == entries.size }
   table.join(entries)
   if table.size == entries.size { table } else { none }
 }

@@ -125,7 +125,6 @@ pub fn Tally.add_all(edit self, batch: [Record]) {
   }
 
   for at, record in batch {
-    invariant @record_count() == (old self).record_count() + at
     invariant every stream: Stream {
       if (old self).describes(stream.records) { @describes(stream.records + batch[..at]) }
     }

@@ -31,7 +31,6 @@ proof fn buckets_of_extended(before: [Bucket], after: [Bucket], stream: [Record]
   } by {
     earlier = in_bucket(stream, at, after.size)
     if at == bucket_for(record.key, after.size) {
-      streams.contents_of_join(earlier, [record])
       streams.order_of_extended(before[at].order, after[at].order, earlier, record)
     }
   }

@@ -45,9 +45,7 @@ proof fn differences_are_real(
 
   if comparison.order is :differs(buckets) and buckets.size > 0 {
     bucket_differences_are_real(a, b, x, y, buckets[0])
-    prove every at in buckets { in_bucket(x, at, count) != in_bucket(y, at, count) } by {
-      bucket_differences_are_real(a, b, x, y, at)
-    }
+    prove every at in buckets { in_bucket(x, at, count) != in_bucket(y, at, count) }
   }
 }
 
@@ -64,11 +62,15 @@ proof fn bucket_differences_are_real(a: Summary, b: Summary, x: [Record], y: [Re
 
   claim if order_differs(a, b, at) { in_x != in_y and x != y }
 
-  // If the streams were alike, this bucket's records would be too, and so would its fingerprints.
+  // Streams with other contents can't have the same key order.
   if is_interleaving(x, y) { streams.interleaving_is_reordering(x, y) }
   if is_interleaving(in_x, in_y) { streams.interleaving_is_reordering(in_x, in_y) }
+
+  // If the streams were alike, this bucket's records would be too.
   if is_permutation(x, y) { streams.reordering_keeps_bucket(x, y, at, a.buckets.size) }
-  if is_permutation(in_x, in_y) { streams.reordering_keeps_contents(in_x, in_y) }
   if is_interleaving(x, y) { streams.interleaving_keeps_bucket(x, y, at, a.buckets.size) }
+
+  // And then so would its fingerprints.
+  if is_permutation(in_x, in_y) { streams.reordering_keeps_contents(in_x, in_y) }
   if is_interleaving(in_x, in_y) { streams.interleaving_keeps_total(in_x, in_y) }
 }

@@ -126,9 +126,6 @@ proof fn joined_one_more(first: [Slot], next: [Slot], done: Int, before: [Slot],
   }
 
   lookup_in_prefix(next, done)
-  if has_distinct_keys(next) and is_join_of(before, first, next[..done]) {
-    prove lookup(before, slot.key) == lookup(first, slot.key)
-  }
 }
 
 proof fn slot_count_fits(slots: [Slot], at: Int) {
@@ -157,10 +154,7 @@ proof fn vacant_slots_can_go(slots: [Slot]) {
     vacant_slots_can_go(earlier)
     lookup_in_prefix(slots, slots.size - 1)
     if not last.is_vacant() {
-      prove slots.filter(slot => not slot.is_vacant()) == kept + [last]
-      prove every at in 0..kept.size { kept[at].key != last.key } by { lookup_of_present(kept, at) }
-      prove has_distinct_keys(kept + [last])
-      lookup_in_prefix(kept + [last], kept.size)
+      prove every at in 0..kept.size { kept[at].key != last.key }
     }
   }
 }

@@ -7,11 +7,6 @@ pub proof fn change_shows(slip: Slip, x: [Record], y: [Record], count: BucketCou
 
   spec at = bucket_for(slip.first.key, count)
   claim contents_differ(in_bucket(x, at, count), in_bucket(y, at, count))
-
-  before = in_bucket(slip.before, at, count)
-  after = in_bucket(slip.after, at, count)
-  prove in_bucket(x, at, count) == before + [slip.first] + after
-  prove in_bucket(y, at, count) == before + in_bucket([slip.second], at, count) + after
 }
 
 pub proof fn swap_shows(slip: Slip, x: [Record], y: [Record], count: BucketCount) {

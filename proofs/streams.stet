@@ -31,10 +31,6 @@ proof fn order_value_of_join(a: [Record], b: [Record]) {
   if b.size > 0 { order_value_of_join(a, b[..b.size - 1]) }
 }
 
-pub proof fn contents_of_join(a: [Record], b: [Record]) {
-  claim contents_value(a + b) == (contents_value(a) + contents_value(b)) % modulus
-}
-
 pub proof fn key_without_key(stream: [Record], removed: u64, key: u64) {
   claim of_key(without_key(stream, removed), key)
     == if key == removed { [] } else { of_key(stream, key) }
@@ -104,6 +100,7 @@ pub proof fn interleaving_is_reordering(a: [Record], b: [Record]) {
   require is_interleaving(a, b)
   claim is_permutation(a, b)
 
+  // A record's copies are all among its key's records, which are the same in both streams.
   prove every record in a + b { a.count_of(record) == b.count_of(record) } by {
     copies_share_a_key(a, record)
     copies_share_a_key(b, record)
