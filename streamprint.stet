@@ -162,6 +162,9 @@ pub fn Tally.join(edit self, next: Tally) fails JoinError {
   if @order.count.checked_add(next.order.count) is none { fail :too_many_records }
 
   @order = @order.joined(next.order)
+
+  // A user's project proves this again with a shorter search, so it's spelled out.
+  proof counts_can_be_added(@buckets, next.buckets)
   @buckets = List.filled_by(@buckets.size, at => @buckets[at].joined(next.buckets[at]))
   proof counts_of_joined(old @buckets, next.buckets, @buckets)
   if edit @keys is some(keys) and next.keys is some(next_keys) { keys.join(next_keys.slots) }

@@ -70,3 +70,11 @@ proof fn counts_of_joined(first: [Bucket], second: [Bucket], both: [Bucket]) {
     counts_of_joined(first[..last], second[..last], both[..last])
   }
 }
+
+proof fn counts_can_be_added(first: [Bucket], second: [Bucket]) {
+  require first.size == second.size
+  require record_count_of(first) + record_count_of(second) <= Int.max_value()
+  claim every at in 0..first.size {
+    first[at].order.count + second[at].order.count <= Int.max_value()
+  }
+}

@@ -11,3 +11,20 @@ cd "$project"
 stet new . tool empty > /dev/null
 stet add "$package" local/streamprint > report 2>&1 || { cat report; exit 1; }
 if grep -E 'unproved|panic|terminate' report; then exit 1; fi
+
+# A user's own proofs can rely on the package. Stet proves what they need again, in their project.
+cat > src/main.stet <<'END'
+import local/streamprint { Record, Summary, Tally }
+
+fn main() {
+  claim never panics
+
+  var tally = Tally.new()
+  tally.add_all([Record { key: 1, hash: 2 }])
+  tally.join(Tally.decode(tally.encode()))
+  if tally.record_count() < Int.max_value() { tally.add(Record { key: 3, hash: 4 }) }
+  summary = Summary.decode(tally.summary().encode())
+  Console.print("{streamprint.compare(summary, tally.summary())}")
+}
+END
+stet prove --thorough
