@@ -19,12 +19,13 @@
 7. The findings never contradict each other. A bucket that `contents` lists is listed by `key_order`
    too, and one that either lists is listed by `order`.
 8. No call hangs or panics, whatever bytes it's given, unless it adds a record to a full tally.
+9. A tally or a summary that was sent as bytes has the same fingerprints when it arrives.
 
 ## Other rules
 - The numbers drawn from a record, the modulus and the base never change, since a summary saved by
   one version has to match the same stream in the next. There's no seed.
 - The same hash under another key is another record, so moving it shows as a change of contents.
-- Buckets count from 0, and are listed in ascending order.
+- Buckets count from 0.
 - A comparison's text gives only the most serious finding (contents, then key order, then order), and
   shows at most ten buckets. The findings list them all.
 - Equal streams give equal bytes for their summaries, but not always for their tallies.

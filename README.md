@@ -77,20 +77,51 @@ slow/billion.stet generates a billion records, and finds the two that were swapp
 | All different, with key order not tracked | 13 s | 4 s |
 
 ## What's proved
-These hold for every stream, from `Tally.new` through `add`, `add_all`, `join` and `summary`
-to the findings of `compare`. proved.stet states them together.
+These hold for every stream of up to 2^63 - 1 records, and for every way to build its summary: any mix
+of `add`, `add_all` and `join`, grouped in any way, with or without key order on either side, and with
+tallies or summaries sent as bytes at any point. proved.stet states them together.
+
+No false alarms:
 - Equal streams match, wherever they were cut into chunks.
 - Reordering records never makes `contents` differ.
 - Interleaving different keys never makes `key_order` differ, even if they share a bucket.
+- If each key went whole to one worker, `contents` and `key_order` match in any order of joining.
 - Every reported difference is real, in the streams and in each bucket that's listed.
+
+No silence, unless fingerprints collide:
+- Every fingerprint that differs is reported, whether it's a bucket's or the whole stream's.
 - If a bucket has more records on one side than on the other, `contents` lists it.
+- If the only accident is one changed record, `contents` lists the original's bucket. If it's one swap
+  of neighbors, `order` differs, and if they have the same key, `key_order` lists its bucket. Both
+  suppose that the two records aren't mixed down to the same 61-bit number.
+- A bucket that one finding lists is listed by the later ones too. The reverse can fail: if the sums
+  collide, a change of contents is reported as a change of order.
+- Buckets are listed once each, in ascending order. Only `order` can differ without listing any.
+
+And of each call:
+- `decode` accepts what `encode` wrote, and gives back the same fingerprints. It refuses bytes that
+  don't end with their checksum.
 - A join fails only for different settings or more than 2^63 - 1 records, and then changes nothing.
+  A comparison fails only for different numbers of buckets.
+- No call hangs or panics, whatever bytes it's given, apart from running out of memory and the one
+  check under "What's checked at run time".
+
+The proofs end at the findings of `compare`. They take as given how a record is mixed down to a number
+and a bucket, and what Stet's `bytes` and `xxh` libraries claim of themselves.
 
 ## What's only tested
-- That other accidents are noticed and their buckets named, such as a changed or moved record. No
-  checksum can promise that for every input. It's tested against a model that keeps both streams.
-- That a tally or summary is the same after a trip through bytes, that damaged bytes are refused, and
-  that bytes saved by the first version still match.
-- That a comparison's text agrees with its findings, and calls each match probable.
+- That other accidents are noticed and their buckets named, such as several changes or a distant
+  move. No checksum can promise that for every input. It's tested against a model that keeps both
+  streams.
+- That the mixing spreads records and keys well, and never changes, so that bytes saved by the first
+  version still match.
+- That damage to bytes spoils their checksum, and that a tally isn't read as a summary or the reverse.
+- That a comparison's text agrees with its findings, and calls each match probable, and that a failure
+  gives the right reason.
+- That a key takes 48 to 96 bytes, and that keys don't pile up in their table. The times above were
+  only measured.
 
-Overflow and indexes that aren't proved safe are checked at run time.
+## What's checked at run time
+`add` and `add_all` require that the tally stays within 2^63 - 1 records, and panic otherwise. Only
+repeated joins can get that far. If you test `record_count()` first, your own code can
+`claim never panics`. Stet doesn't yet accept `must not panic` in a program that calls this package.
