@@ -120,6 +120,7 @@ and a bucket, and what Stet's `bytes` and `xxh` libraries claim of themselves.
   gives the right reason.
 - That a key takes 48 to 96 bytes, and that keys don't pile up in their table. The times above were
   only measured.
+- That `stet add` warns a user of no guard or loop. slow/added.sh checks that, and is run by hand.
 
 ## What's checked at run time
 `add` and `add_all` require that the tally stays within 2^63 - 1 records, and panic otherwise. Only

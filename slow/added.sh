@@ -1,6 +1,8 @@
 #!/bin/sh
 # Adds the package to a new project, as a user would. That counts unproved guards and loops more
 # strictly than `stet prove` does here, and it should have none to warn of.
+#
+# Run it from the top of the package. With an empty cache, it takes over a minute.
 set -eu
 
 package=$PWD
