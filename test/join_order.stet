@@ -1,5 +1,6 @@
 // Joining a stream's chunks should take about as long as reading it, whichever are joined first.
 
+import random
 import streamprint { Record, Summary, Tally }
 
 const chunk_count = 4000
@@ -15,15 +16,27 @@ fn tally_of(from: Int, to: Int) -> Tally {
   tally
 }
 
-fn joined_backward() -> Summary {
-  var later = Tally.new(4)
-  for at in reverse 0..chunk_count {
-    var chunk = tally_of(at, at + 1)
-    chunk.join(later)
-    later = chunk
+// Any grouping of joins is an order in which to close the cuts, where cut n comes just before chunk
+// n. This draws one that spreads outward from `origin`, with each cut up to `jitter` places late.
+fn drawn_cuts(edit rng: random.Rng, origin: Int, jitter: Int) -> List<Int> {
+  turns = List.filled_by(chunk_count, cut => (cut - origin).abs() + rng.below(jitter + 1))
+  List.filled_by(chunk_count - 1, n => n + 1).sorted_by(cut => turns[cut])
+}
+
+fn joined_at(cuts: [Int]) -> Summary {
+  // A run of joined chunks has its tally at its first chunk, and each of its ends knows the other.
+  var tallies: List<Tally?> = List.filled_by(chunk_count, at => some(tally_of(at, at + 1)))
+  var other_end = List.filled_by(chunk_count, at => at)
+  for cut in cuts {
+    (first, last) = (other_end[cut - 1], other_end[cut])
+    later = tallies[cut].take() else panic("a run starts at each open cut")
+    edit earlier = tallies[first] else panic("a run ends at each open cut")
+    earlier.join(later)
+    other_end[first] = last
+    other_end[last] = first
   }
 
-  later.summary()
+  tallies[0]?.summary() else panic("one run is left")
 }
 
 fn main() {
@@ -35,10 +48,18 @@ fn main() {
   // as long again.
   limit = one_pass * 20 + 1s
 
-  began = Clock.monotonic()
-  summary = joined_backward()
-  elapsed = Clock.monotonic() - began
-  Console.print("backward: {elapsed}, and one pass took {one_pass}")
-  if summary.encode() != expected.encode() { fail WrongAnswer {} }
-  if elapsed > limit { fail TooSlow {} }
+  var rng = random.new(1), slowest = 0s
+  for origin in [0, rng.below(chunk_count), chunk_count / 2, chunk_count] {
+    for jitter in [0, 16, 1000, 1_000_000] {
+      cuts = drawn_cuts(edit rng, origin, jitter)
+      began = Clock.monotonic()
+      summary = joined_at(cuts)
+      elapsed = Clock.monotonic() - began
+      Console.print("from chunk {origin}, up to {jitter} late: {elapsed} of {limit}")
+      if summary.encode() != expected.encode() { fail WrongAnswer {} }
+      slowest = max(slowest, elapsed)
+    }
+  }
+
+  if slowest > limit { fail TooSlow {} }
 }
