@@ -68,6 +68,9 @@ grows. **If nearly every record has a key of its own, use `Tally.new(tracks_key_
 takes 6 KB however long the stream is. `order` still names each bucket whose own records changed
 places, but can't say whether they had the same key.
 
+A join only reads the keys of whichever side has fewer, so neighboring chunks can be joined in any
+grouping, even from last to first. But `join(next)` copies `next` if you use it again afterward.
+
 slow/billion.stet generates a billion records, and finds the two that were swapped. On a 4-core Xeon:
 
 | Keys | One pass | Four workers, joined and compared |
@@ -118,8 +121,8 @@ and a bucket, and what Stet's `bytes` and `xxh` libraries claim of themselves.
 - That damage to bytes spoils their checksum, and that a tally isn't read as a summary or the reverse.
 - That a comparison's text agrees with its findings, and calls each match probable, and that a failure
   gives the right reason.
-- That a key takes 48 to 96 bytes, and that keys don't pile up in their table. The times above were
-  only measured.
+- That a key takes 48 to 96 bytes, that keys don't pile up in their table, and that no grouping of
+  joins is slow. The times above were only measured.
 - That `stet add` warns a user of no guard or loop. slow/added.sh checks that, and is run by hand.
 
 ## What's checked at run time

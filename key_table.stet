@@ -98,40 +98,66 @@ pub inline fn KeyTable.add(edit self, key: u64, weight: Residue) {
   }
 }
 
-// Adds the slots of the chunk that comes right after this one.
-pub fn KeyTable.join(edit self, next: [Slot]) {
-  proved require record_count(@slots) + record_count(next) <= Int.max_value()
-  claim record_count(@slots) == record_count(old @slots) + record_count(next)
-  claim if has_distinct_keys(next) { is_join_of(@slots, old @slots, next) }
-  claim if has_distinct_keys(next) { @size == old @size + new_key_count(old @slots, next) }
+// Adds the keys of the chunk that comes right after this one. The larger table is kept, and only
+// the smaller one is read, so a long run of chunks isn't read again each time that one goes before
+// it.
+pub fn KeyTable.join(edit self, take next: KeyTable) {
+  proved require record_count(@slots) + record_count(next.slots) <= Int.max_value()
+  claim record_count(@slots) == record_count(old @slots) + record_count(old next.slots)
+  claim is_join_of(@slots, old @slots, old next.slots)
+
+  if next.size <= @size {
+    @merge(next.slots, :later)
+  } else {
+    earlier = replace(edit self, next)
+    @merge(earlier.slots, :earlier)
+  }
+}
+
+// Whether another chunk comes right before a table's own, or right after it.
+type Position = earlier | later
+
+fn KeyTable.merge(edit self, chunk: [Slot], position: Position) {
+  proved require record_count(@slots) + record_count(chunk) <= Int.max_value()
+  claim record_count(@slots) == record_count(old @slots) + record_count(chunk)
+  claim if has_distinct_keys(chunk) { is_merge_of(@slots, old @slots, chunk, position) }
+  claim if has_distinct_keys(chunk) { @size == old @size + new_key_count(old @slots, chunk) }
 
   // The table grows now, and never in the loop. The keys arrive in the order of their slots, so
   // they'd crowd one end of a table that only grew as they came.
-  new_keys = next.count(slot => not slot.is_vacant() and @get(slot.key).count == 0)
-  prove new_keys == new_key_count(old @slots, next)
+  new_keys = chunk.count(slot => not slot.is_vacant() and @get(slot.key).count == 0)
+  prove new_keys == new_key_count(old @slots, chunk)
   reserve(edit @slots, @size + new_keys)
 
-  for done, slot in next {
-    invariant record_count(@slots) == record_count(old @slots) + record_count(next[..done])
+  for done, slot in chunk {
+    invariant record_count(@slots) == record_count(old @slots) + record_count(chunk[..done])
 
     // There's room for every new key, so each probe finds a vacant slot.
     invariant 2 * (old @size + new_keys) <= @slots.size
-    invariant @size <= old @size + new_key_count(old @slots, next[..done])
+    invariant @size <= old @size + new_key_count(old @slots, chunk[..done])
     invariant every key: u64 { lookup(@slots, key).count >= lookup(old @slots, key).count }
-    invariant if has_distinct_keys(next) { is_join_of(@slots, old @slots, next[..done]) }
-    invariant if has_distinct_keys(next) {
-      @size == old @size + new_key_count(old @slots, next[..done])
+    invariant if has_distinct_keys(chunk) {
+      is_merge_of(@slots, old @slots, chunk[..done], position)
     }
 
-    proof lookup_in_prefix(next, done)
-    proof counts_in_prefix(old @slots, next, done)
+    invariant if has_distinct_keys(chunk) {
+      @size == old @size + new_key_count(old @slots, chunk[..done])
+    }
+
+    proof lookup_in_prefix(chunk, done)
+    proof counts_in_prefix(old @slots, chunk, done)
     if slot.is_vacant() { continue }
     at = probe(@slots, slot.key)
     if @slots[at].is_vacant() { @size += 1 }
     proof slot_count_fits(@slots, at)
     spec before = @slots
-    store(edit @slots, at, Slot { key: slot.key, order: @slots[at].order.joined(slot.order) })
-    proof joined_one_more(old @slots, next, done, before, @slots)
+    order = match position {
+      :earlier => slot.order.joined(@slots[at].order)
+      :later => @slots[at].order.joined(slot.order)
+    }
+
+    store(edit @slots, at, Slot { key: slot.key, order })
+    proof merged_one_more(old @slots, chunk, position, done, before, @slots)
   }
 }
 
@@ -153,7 +179,7 @@ pub fn KeyTable.of_entries(entries: [Slot]) -> KeyTable? {
   claim if result is some(table) { record_count(table.slots) == record_count(entries) }
 
   var table = KeyTable.new()
-  table.join(entries)
+  table.merge(entries, :later)
   if table.size == entries.size { table } else { none }
 }
 
@@ -257,6 +283,13 @@ pub spec fn are_entries_of(entries: [Slot], slots: [Slot]) -> Bool {
 pub spec fn is_join_of(both: [Slot], first: [Slot], second: [Slot]) -> Bool {
   every key: u64 {
     lookup(both, key).is_join(lookup(first, key), lookup(second, key))
+  }
+}
+
+spec fn is_merge_of(both: [Slot], own: [Slot], chunk: [Slot], position: Position) -> Bool {
+  match position {
+    :earlier => is_join_of(both, chunk, own)
+    :later => is_join_of(both, own, chunk)
   }
 }
 

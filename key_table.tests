@@ -26,7 +26,7 @@ test "it behaves like a Map" (steps: List<Step>, other_key: u64) {
           add_to_model(edit model, key, weight)
         }
 
-        table.join(next.slots)
+        table.join(next)
       }
     }
 
@@ -50,7 +50,7 @@ test "keys that all start at the last slot wrap around, and survive growth" {
 test "joining the same keys again takes no more room" {
   var table = KeyTable.new(), chunk = KeyTable.new()
   for n in 0..1024 { chunk.add(u64(n), 7) }
-  for _ in 0..3 { table.join(chunk.slots) }
+  for _ in 0..3 { table.join(chunk) }
   expect table.size == 1024 and table.slots.size == chunk.slots.size
 }
 
@@ -60,7 +60,7 @@ test "a join leaves the table as large as adding the keys would" {
   for n in 0..own { table.add(u64(n), 7) }
   for n in own..own + joined { chunk.add(u64(n), 7) }
   for n in 0..own + joined { expected.add(u64(n), 7) }
-  table.join(chunk.slots)
+  table.join(chunk)
   expect table.size == own + joined and table.slots.size == expected.slots.size
 }
 

@@ -143,15 +143,19 @@ pub fn Tally.add_all(edit self, batch: [Record]) {
 
 // Adds the chunk that comes right after this one, as if its records had been added one by one. A
 // join that fails changes nothing.
-pub fn Tally.join(edit self, next: Tally) fails JoinError {
+//
+// It only reads the keys of whichever side has fewer, but `next` is copied if you use it afterward.
+pub fn Tally.join(edit self, take next: Tally) fails JoinError {
+  spec later = old next
+
   claim fails
-    == (old @buckets.size != next.buckets.size
-      or (old @keys is none) != (next.keys is none)
-      or old @order.count + next.order.count > Int.max_value())
+    == (old @buckets.size != later.buckets.size
+      or (old @keys is none) != (later.keys is none)
+      or old @order.count + later.order.count > Int.max_value())
   claim if fails { identical(self, old self) }
   claim every a: Stream {
     every b: Stream {
-      if succeeds and (old self).describes(a.records) and next.describes(b.records) {
+      if succeeds and (old self).describes(a.records) and later.describes(b.records) {
         @describes(a.records + b.records)
       }
     }
@@ -167,18 +171,18 @@ pub fn Tally.join(edit self, next: Tally) fails JoinError {
   proof counts_can_be_added(@buckets, next.buckets)
   @buckets = List.filled_by(@buckets.size, at => @buckets[at].joined(next.buckets[at]))
   proof counts_of_joined(old @buckets, next.buckets, @buckets)
-  if edit @keys is some(keys) and next.keys is some(next_keys) { keys.join(next_keys.slots) }
+  if edit @keys is some(keys) and take next.keys is some(next_keys) { keys.join(next_keys) }
 
   prove every a: Stream {
     every b: Stream {
-      if (old self).describes(a.records) and next.describes(b.records) {
+      if (old self).describes(a.records) and later.describes(b.records) {
         @describes(a.records + b.records)
       }
     }
   } by {
-    streams.order_of_joined(old @order, next.order, @order, a.records, b.records)
-    buckets_of_joined(old @buckets, next.buckets, @buckets, a.records, b.records)
-    if (old @keys) is some(first) and next.keys is some(second) and @keys is some(both) {
+    streams.order_of_joined(old @order, later.order, @order, a.records, b.records)
+    buckets_of_joined(old @buckets, later.buckets, @buckets, a.records, b.records)
+    if (old @keys) is some(first) and later.keys is some(second) and @keys is some(both) {
       key_table.keys_of_joined(first.slots, second.slots, both.slots, a.records, b.records)
     }
   }

@@ -113,19 +113,30 @@ proof fn lookup_ignores_others(a: [Slot], b: [Slot], key: u64) {
   if a.size > 0 { lookup_ignores_others(a[..a.size - 1], b[..b.size - 1], key) }
 }
 
-proof fn joined_one_more(first: [Slot], next: [Slot], done: Int, before: [Slot], after: [Slot]) {
-  require 0 <= done < next.size, not next[done].is_vacant()
+proof fn merged_one_more(
+  own: [Slot],
+  chunk: [Slot],
+  position: Position,
+  done: Int,
+  before: [Slot],
+  after: [Slot],
+) {
+  require 0 <= done < chunk.size, not chunk[done].is_vacant()
 
-  spec slot = next[done]
+  spec slot = chunk[done]
 
-  require lookup(after, slot.key).is_join(lookup(before, slot.key), slot.order)
-  require every key: u64 { key == slot.key or lookup(after, key) == lookup(before, key) }
-
-  claim if has_distinct_keys(next) and is_join_of(before, first, next[..done]) {
-    is_join_of(after, first, next[..done + 1])
+  require match position {
+    :earlier => lookup(after, slot.key).is_join(slot.order, lookup(before, slot.key))
+    :later => lookup(after, slot.key).is_join(lookup(before, slot.key), slot.order)
   }
 
-  lookup_in_prefix(next, done)
+  require every key: u64 { key == slot.key or lookup(after, key) == lookup(before, key) }
+
+  claim if has_distinct_keys(chunk) and is_merge_of(before, own, chunk[..done], position) {
+    is_merge_of(after, own, chunk[..done + 1], position)
+  }
+
+  lookup_in_prefix(chunk, done)
 }
 
 proof fn slot_count_fits(slots: [Slot], at: Int) {
