@@ -31,6 +31,7 @@ proof fn buckets_of_extended(before: [Bucket], after: [Bucket], stream: [Record]
   } by {
     earlier = in_bucket(stream, at, after.size)
     if at == bucket_for(record.key, after.size) {
+      // Only the record's own bucket changes, and it grows just as the whole stream does.
       streams.order_of_extended(before[at].order, after[at].order, earlier, record)
     }
   }

@@ -102,8 +102,8 @@ pub proof fn interleaving_is_reordering(a: [Record], b: [Record]) {
 
   // A record's copies are all among its key's records, which are the same in both streams.
   prove every record in a + b { a.count_of(record) == b.count_of(record) } by {
-    copies_share_a_key(a, record)
-    copies_share_a_key(b, record)
+    copies_share_a_key(a, record)  // This holds in the first stream,
+    copies_share_a_key(b, record)  // and in the second.
   }
 }
 
