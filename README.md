@@ -41,7 +41,7 @@ demo/main.stet is a longer example, which hashes real records and traces each ac
 | `join(next)` | Adds the chunk that comes next. It fails if the two tallies have different settings. |
 | `summary()` | Returns the finished fingerprints, about 9 KB for 256 buckets. A summary can't be joined. |
 | `compare(a, b)` | Compares two summaries. It fails if they have different numbers of buckets. |
-| `bucket_of(key, bucket_count)` | Says which bucket a key is in, to find the records behind a difference. |
+| `bucket_of(key, bucket_count)` | Says which bucket a key is in, to find the records behind a difference. Give it the tally's number of buckets, or it assumes 256. |
 | `encode()`, `Tally.decode(bytes)`, `Summary.decode(bytes)` | Carries a tally or a summary to another process. Damaged bytes are refused. |
 
 A comparison has three findings. Each is `:probably_same`, or `:differs` with a list of buckets.
@@ -49,8 +49,8 @@ A comparison has three findings. Each is `:probably_same`, or `:differs` with a 
 | Finding | Its question |
 |-|-|
 | `contents` | Are the same records there, as many times each? |
-| `key_order` | Does each key have the same records in the same order? It's none unless both sides tracked that. |
-| `order` | Are the whole streams the same? It lists no bucket if only different buckets were interleaved. |
+| `key_order` | Does each key have the same records in the same order? It's none unless both sides tracked that, so check `contents` too. |
+| `order` | Are the whole streams the same? It lists no bucket if records only moved past those of other buckets. |
 
 Each question is stricter than the one before, so a bucket that one finding lists is listed by the
 later ones too.
@@ -70,6 +70,10 @@ places, but can't say whether they had the same key.
 
 A join only reads the keys of whichever side has fewer, so neighboring chunks can be joined in any
 grouping, even from last to first. But `join(next)` copies `next` if you use it again afterward.
+
+Keys that were chosen to collide make `add`, `join` and `Tally.decode` very slow: about 20 s for
+200,000 of them, and four times that for twice as many. If strangers choose your keys, hash them with
+a secret that both sides share, or don't track key order. Only decode tallies from workers you trust.
 
 slow/billion.stet generates a billion records, and finds the two that were swapped. On a 4-core Xeon:
 
@@ -106,26 +110,28 @@ And of each call:
   don't end with their checksum.
 - A join fails only for different settings or more than 2^63 - 1 records, and then changes nothing.
   A comparison fails only for different numbers of buckets.
-- No call hangs or panics, whatever bytes it's given, apart from running out of memory and the one
-  check under "What's checked at run time".
+- Every call ends without a panic, whatever bytes it's given, apart from running out of memory and
+  the checks under "What's checked at run time". How soon it ends isn't proved.
 
 The proofs end at the findings of `compare`. They take as given how a record is mixed down to a number
 and a bucket, and what Stet's `bytes` and `xxh` libraries claim of themselves.
 
 ## What's only tested
-- That other accidents are noticed and their buckets named, such as several changes or a distant
-  move. No checksum can promise that for every input. It's tested against a model that keeps both
-  streams.
+- That other accidents are noticed, such as several changes or a distant move, and that each bucket
+  whose own records differ is named. No checksum can promise that for every input. It's tested
+  against a model that keeps both streams.
 - That the mixing spreads records and keys well, and never changes, so that bytes saved by the first
   version still match.
 - That damage to bytes spoils their checksum, and that a tally isn't read as a summary or the reverse.
 - That a comparison's text agrees with its findings, and calls each match probable, and that a failure
   gives the right reason.
-- That a key takes 48 to 96 bytes, that keys don't pile up in their table, and that no grouping of
-  joins is slow. The times above were only measured.
+- That a key takes 48 to 96 bytes, that ordinary keys don't pile up in their table, and that no
+  grouping of joins is slow. The times above were only measured.
 - That `stet add` warns a user of no guard or loop. slow/added.sh checks that, and is run by hand.
 
 ## What's checked at run time
+A number of buckets has to be at least 1. Passing less panics, so check one that comes from a setting.
+
 `add` and `add_all` require that the tally stays within 2^63 - 1 records, and panic otherwise. Only
 repeated joins can get that far. If you test `record_count()` first, your own code can
 `claim never panics`. Stet doesn't yet accept `must not panic` in a program that calls this package.

@@ -4,7 +4,7 @@
 import ./residue { Residue, modulus }
 
 // The first 61 fraction bits of the square root of 3. This is a primitive root, so its powers don't
-// repeat for 2^61 - 2 steps, so no two positions in a stream have the same weight.
+// repeat for 2^61 - 2 steps, and no two positions that are closer than that have the same weight.
 pub const base: Residue = 0x176c_f5d0_b099_54e7
 
 pub type Count = Int where it >= 0
