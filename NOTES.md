@@ -1,48 +1,51 @@
 # Notes
 
 ## Open questions
-- **How small can the per-key fingerprint be?** SPEC.md asks for small checksums, and says that
-  interleaving different keys never changes the per-key one. One polynomial for each bucket would be
-  small, but it changes when two keys of one bucket are interleaved, which is a false alarm. So a
-  tally keeps a polynomial for each distinct key for as long as it can be joined, and only its
-  summary has a fixed size. A caller with too many keys can turn that off. The tally then has a
-  fixed size too, and a comparison gives no answer on key order.
-
-  No small tally can do this job. Two chunks with no record in common give the same key order in
-  either order of joining just when they share no key, and telling that takes space for every key.
-  So what's open is the default, which tracks key order. That peaks at 9 GB for 100 million distinct
-  keys, and would at 72 GB for a billion. Should callers have to ask for it?
-- **Must keys that were chosen to collide be fast too?** The key table has no secret seed, so such
-  keys, or a tally's bytes that hold them, take time that grows with the square of their number.
-  SPEC.md offers no defense against deliberate forgery, so README.md only warns of it. A defense
-  would take a secret from the caller, in `Tally.new` and `Tally.decode`.
-- **Should `compare` refuse two summaries if only one tracked key order?** It answers the other two
-  questions, and `key_order` is none. So a caller who reads only `key_order` hears of nothing, not
-  even a lost record. `join` refuses the same mismatch.
+- **What should a list say when it sees a difference that its finding missed?** That takes a
+  collision, such as two records in one bucket that each side has 2^61 - 1 more copies of. An
+  allowance may not change the findings, and nothing may be named without them. So the list gives up,
+  even within its allowance, since calling it empty would hide a difference.
 
 ## Rules that must always hold
 1. Equal streams match, wherever they were cut into chunks.
 2. Reordering my records never changes the contents fingerprint.
 3. Interleaving different keys never changes the per-key fingerprint, even if they share a bucket.
 4. A reported difference is real, and so is the trouble in each bucket that it names.
-5. A match is only ever called probable.
+5. A match, or a named list, is only ever called probable.
 6. An accident, such as a record that's lost, repeated, changed or moved, is noticed, and its bucket
    is named, unless two 61-bit fingerprints collide by chance. A record that only moved past those of
    other buckets is noticed, but no bucket is named.
 7. The findings never contradict each other. A bucket that `contents` lists is listed by `key_order`
    too, and one that either lists is listed by `order`.
-8. No call hangs or panics, whatever bytes it's given, unless it adds a record to a full tally or asks
-   for fewer than one bucket. Keys that were chosen to collide can make one slow (see above).
+8. No call hangs or panics, whatever bytes it's given, unless it adds a record to a full tally, or asks
+   for fewer than one bucket or an allowance outside 0 to 100,000. Keys that were chosen to collide
+   can make one slow.
 9. A tally or a summary that was sent as bytes has the same fingerprints when it arrives.
 10. Joining chunks never rereads the keys of the side that has more, so no grouping of joins is slow.
+11. An allowance never changes the three findings. With an allowance of 0, the bytes and the text are
+    those of the first version.
+12. A named list of records accounts for the whole difference: put right exactly what it names, and
+    the contents match. Part of a list is never given.
+13. Nothing is named without a certain difference behind it: `contents` lists each named record's
+    bucket, and `key_order` each named key's.
+14. Cutting, joining and trips through bytes never change either list. Reordering never changes the
+    records list, and interleaving different keys never changes the keys list.
+15. A list with no more entries than the allowance gives up at most once in 10,000 comparisons,
+    however many buckets there are, and however many copies of a record differ.
+16. A summary's size is set by its settings, and doesn't grow with the stream.
 
 ## Other rules
-- The numbers drawn from a record, the modulus and the base never change, since a summary saved by
-  one version has to match the same stream in the next. There's no seed.
+- The numbers drawn from a record, the modulus, the base and the cells that an allowance gets never
+  change, since a summary saved by one version has to match the same stream in the next. There's no
+  seed.
 - The same hash under another key is another record, so moving it shows as a change of contents.
 - Buckets count from 0.
-- A comparison's text gives only the most serious finding (contents, then key order, then order), and
-  shows at most ten buckets. The findings list them all.
+- A comparison's first line gives only the most serious finding (contents, then key order, then
+  order), and shows at most ten buckets. The findings list them all. Each list that has something to
+  say follows on lines of its own, records first, with hashes in decimal.
+- If tallies differ in several settings, a join reports the buckets first, then key tracking, then
+  the allowances.
 - Equal streams give equal bytes for their summaries, but not always for their tallies.
+- A version from before allowances refuses bytes that have one as unreadable.
 - A tally is full at 2^63 - 1 records, and only repeated joins can get that far. `add` and `add_all`
   require room for their records, and panic before adding any if there isn't.
