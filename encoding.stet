@@ -2,10 +2,13 @@
 //
 // The bytes end with a checksum. Without one, a bit that flipped on the way would be reported as a
 // difference between the streams.
+//
+// Any sketches go between the other fingerprints and the checksum. As fields of the saved types,
+// they'd change the bytes even where there's no allowance.
 
 part of streamprint
 
-import bytes { Bytes }
+import bytes { Anywhere, Bytes }
 import xxh
 import ./key_table { Slot }
 
@@ -31,7 +34,7 @@ pub fn Tally.encode(self) -> List<u8> {
   claim @is_encoded_as(result)
 
   saved = SavedTally { order: @order, buckets: @buckets, keys: @keys.map(table => table.entries()) }
-  with_checksum(bytes.encode(saved), tally_seed)
+  with_checksum(body_of(saved, @sketch), tally_seed)
 }
 
 pub fn Tally.decode(encoded: [u8]) -> Tally fails Unreadable {
@@ -41,18 +44,18 @@ pub fn Tally.decode(encoded: [u8]) -> Tally fails Unreadable {
 
   claim if succeeds { has_checksum(encoded, tally_seed) }
 
-  saved = bytes.try_decode<SavedTally>(checked(encoded, tally_seed)) else fail Unreadable {}
+  (saved, sketch) = parts_of<SavedTally, Sketch>(checked(encoded, tally_seed))
   if not buckets_add_up(saved.buckets, saved.order) { fail Unreadable {} }
 
   keys: KeyTable? = if saved.keys is some(slots) { table_of(slots, saved.order) } else { none }
-  Tally { order: saved.order, buckets: saved.buckets, keys }
+  Tally { order: saved.order, buckets: saved.buckets, keys, sketch }
 }
 
 pub fn Summary.encode(self) -> List<u8> {
   claim @is_encoded_as(result)
 
   saved = SavedSummary { order: @order, buckets: @buckets, key_order: @key_order }
-  with_checksum(bytes.encode(saved), summary_seed)
+  with_checksum(body_of(saved, @sketches), summary_seed)
 }
 
 pub fn Summary.decode(encoded: [u8]) -> Summary fails Unreadable {
@@ -62,11 +65,35 @@ pub fn Summary.decode(encoded: [u8]) -> Summary fails Unreadable {
 
   claim if succeeds { has_checksum(encoded, summary_seed) }
 
-  saved = bytes.try_decode<SavedSummary>(checked(encoded, summary_seed)) else fail Unreadable {}
+  (saved, sketched) = parts_of<SavedSummary, Sketches>(checked(encoded, summary_seed))
   if not buckets_add_up(saved.buckets, saved.order) { fail Unreadable {} }
   if saved.key_order is some(sums) and sums.size != saved.buckets.size { fail Unreadable {} }
 
-  Summary { order: saved.order, buckets: saved.buckets, key_order: saved.key_order }
+  Summary {
+    order: saved.order,
+    buckets: saved.buckets,
+    key_order: saved.key_order,
+    sketches: sketched,
+  }
+}
+
+fn body_of<First: Bytes<Anywhere>, Second: Bytes<Anywhere>>(
+  first: First,
+  second: Second?,
+) -> List<u8> {
+  var body = bytes.encode(first)
+  if second is some(value) { bytes.encode_to(value, edit body) }
+  body
+}
+
+fn parts_of<First: Bytes<Anywhere>, Second: Bytes<Anywhere>>(body: [u8]) -> (First, Second?)
+    fails Unreadable {
+  var at = 0
+  first = bytes.try_decode_at<First>(body, edit at) else fail Unreadable {}
+  if at == body.size { return (first, none) }
+
+  second = bytes.try_decode<Second>(body[at..]) else fail Unreadable {}
+  (first, second)
 }
 
 fn with_checksum(take body: List<u8>, seed: u64) -> List<u8> {

@@ -6,6 +6,7 @@
 //
 // Sketches are saved, so nothing that decides what their cells hold may change.
 
+import bytes { Bytes }
 import ./record as records { Record }
 
 // How many differences a sketch is built to name.
@@ -72,6 +73,8 @@ fn row_size(allowance: Allowance) -> Size { max((256 * allowance).isqrt(), 2 * a
 
 pub type Sketch { pub readonly allowance: Allowance, cells: List<Cell> }
   where allowance >= 1 and cells.size == row_count * row_size(allowance)
+
+pub Sketch is Bytes
 
 pub fn Sketch.new(allowance: Allowance) -> Sketch {
   require allowance >= 1

@@ -15,10 +15,12 @@ import ./key_table { KeyTable }
 import ./polynomial { Count, Polynomial }
 import ./record as records
 import ./residue { Residue }
+import ./sketch as sketches { Entry, Sketch }
 import ./streams { contents_value, in_bucket, is_interleaving, is_order_of }
 
 pub type Record = records.Record
 pub type BucketCount = records.BucketCount
+pub type Allowance = sketches.Allowance
 
 pub const default_bucket_count: BucketCount = 256
 
@@ -47,17 +49,23 @@ fn Bucket.joined(self, next: Bucket) -> Bucket {
 }
 
 // The running fingerprints of a stream, or of one chunk of it.
-pub type Tally { order: Polynomial, buckets: List<Bucket>, keys: KeyTable? } where buckets.size >= 1
+pub type Tally { order: Polynomial, buckets: List<Bucket>, keys: KeyTable?, sketch: Sketch? }
+  where buckets.size >= 1
   // No bucket or key can have more records than the total, so only the total can overflow.
   claim record_count_of(@buckets) == @order.count
   claim if @keys is some(keys) { key_table.record_count(keys.slots) == @order.count }
   claim every pub method {
     @bucket_count() == (old self).bucket_count()
       and @tracks_key_order() == (old self).tracks_key_order()
+      and @allowance() == (old self).allowance()
   }
 
-// Why two tallies can't be joined.
-pub type JoinError = different_bucket_counts | different_key_tracking | too_many_records
+// Why two tallies can't be joined. The allowances are the tally's own, and then the next one's.
+pub type JoinError =
+  | different_bucket_counts
+  | different_key_tracking
+  | too_many_records
+  | different_allowances(Allowance, Allowance)
 
 JoinError is Shown {
   fn text(self) -> Text {
@@ -65,6 +73,7 @@ JoinError is Shown {
       :different_bucket_counts => "the tallies have different numbers of buckets"
       :different_key_tracking => "only one of the tallies tracks key order"
       :too_many_records => "the tallies have more than 2^63 - 1 records between them"
+      :different_allowances(first, second) => "the tallies have allowances of {first} and {second}"
     }
   }
 }
@@ -73,17 +82,23 @@ JoinError is Shown {
 //
 // Tracking the order within each key takes 48 to 96 bytes for each distinct key. Without it, a
 // tally has a fixed size.
+//
+// The allowance is how many records, and how many keys, a comparison should be able to name. Both
+// sides need the same one.
 pub fn Tally.new(
   bucket_count: BucketCount = default_bucket_count,
   tracks_key_order: Bool = true,
+  allowance: Allowance = 0,
 ) -> Tally {
   claim result.describes([])
   claim result.bucket_count() == bucket_count and result.tracks_key_order() == tracks_key_order
+  claim result.allowance() == allowance
 
   Tally {
     order: Polynomial {},
     buckets: List.filled(bucket_count, Bucket {}),
     keys: if tracks_key_order { KeyTable.new() } else { none },
+    sketch: if allowance > 0 { Sketch.new(allowance) } else { none },
   }
 }
 
@@ -92,6 +107,8 @@ pub fn Tally.record_count(self) -> Int { @order.count }
 pub fn Tally.bucket_count(self) -> BucketCount { @buckets.size }
 
 pub fn Tally.tracks_key_order(self) -> Bool { @keys is not none }
+
+pub fn Tally.allowance(self) -> Allowance { @sketch?.allowance else 0 }
 
 // Adds the stream's next record. Only repeated joins can leave a tally too full for that.
 pub inline fn Tally.add(edit self, record: Record) {
@@ -111,6 +128,7 @@ pub inline fn Tally.add(edit self, record: Record) {
   @order = @order.extended(weight)
   @buckets[at] = @buckets[at].extended(weight)
   if edit @keys is some(keys) { keys.add(record.key, weight) }
+  if edit @sketch is some(sketch) { sketch.add(Entry { record, copies: 1 }) }
 }
 
 // How many records ahead a batch fetches the slots of its keys.
@@ -151,6 +169,7 @@ pub fn Tally.join(edit self, take next: Tally) fails JoinError {
   claim fails
     == (old @buckets.size != later.buckets.size
       or (old @keys is none) != (later.keys is none)
+      or (old self).allowance() != later.allowance()
       or old @order.count + later.order.count > Int.max_value())
   claim if fails { identical(self, old self) }
   claim every a: Stream {
@@ -163,6 +182,7 @@ pub fn Tally.join(edit self, take next: Tally) fails JoinError {
 
   if @buckets.size != next.buckets.size { fail :different_bucket_counts }
   if (@keys is none) != (next.keys is none) { fail :different_key_tracking }
+  if @allowance() != next.allowance() { fail :different_allowances(@allowance(), next.allowance()) }
   if @order.count.checked_add(next.order.count) is none { fail :too_many_records }
 
   @order = @order.joined(next.order)
@@ -171,6 +191,7 @@ pub fn Tally.join(edit self, take next: Tally) fails JoinError {
   proof counts_can_be_added(@buckets, next.buckets)
   @buckets = List.filled_by(@buckets.size, at => @buckets[at].joined(next.buckets[at]))
   proof counts_of_joined(old @buckets, next.buckets, @buckets)
+  if edit @sketch is some(sketch) and next.sketch is some(next_sketch) { sketch.join(next_sketch) }
   if edit @keys is some(keys) and take next.keys is some(next_keys) { keys.join(next_keys) }
 
   prove every a: Stream {
@@ -188,15 +209,23 @@ pub fn Tally.join(edit self, take next: Tally) fails JoinError {
   }
 }
 
-// A stream's finished fingerprints. Its size depends only on the number of buckets.
-pub type Summary { order: Polynomial, buckets: List<Bucket>, key_order: List<Residue>? }
-  where buckets.size >= 1 and if key_order is some(sums) { sums.size == buckets.size }
+// What a summary keeps if it has an allowance.
+data Sketches is Bytes { records: Sketch }
+
+// A stream's finished fingerprints. Its size depends only on the tally's settings.
+pub type Summary {
+  order: Polynomial,
+  buckets: List<Bucket>,
+  key_order: List<Residue>?,
+  sketches: Sketches? = none,
+} where buckets.size >= 1 and if key_order is some(sums) { sums.size == buckets.size }
   claim record_count_of(@buckets) == @order.count
 
 // Returns the fingerprints of the records so far. More can still be added afterward.
 pub fn Tally.summary(self) -> Summary {
   claim result.bucket_count() == @bucket_count()
     and result.tracks_key_order() == @tracks_key_order()
+    and result.allowance() == @allowance()
   claim every stream: Stream {
     if @describes(stream.records) { result.describes(stream.records) }
   }
@@ -205,6 +234,7 @@ pub fn Tally.summary(self) -> Summary {
     order: @order,
     buckets: @buckets,
     key_order: @keys.map(keys => keys.bucket_sums(@buckets.size)),
+    sketches: @sketch.map(sketch => Sketches { records: sketch }),
   }
 }
 
@@ -213,6 +243,8 @@ pub fn Summary.record_count(self) -> Int { @order.count }
 pub fn Summary.bucket_count(self) -> BucketCount { @buckets.size }
 
 pub fn Summary.tracks_key_order(self) -> Bool { @key_order is not none }
+
+pub fn Summary.allowance(self) -> Allowance { @sketches?.records.allowance else 0 }
 
 // The claims above are written in terms of these definitions, which are never compiled.
 

@@ -1,18 +1,20 @@
-fn tally_of(stream: [Record], bucket_count: BucketCount = 3) -> Tally {
-  var tally = Tally.new(bucket_count)
+fn tally_of(stream: [Record], bucket_count: BucketCount = 3, allowance: Allowance = 0) -> Tally {
+  var tally = Tally.new(bucket_count, allowance: allowance)
   tally.add_all(stream)
   tally
 }
 
 test "a stream has one summary, wherever it's cut" (chunks: List<List<Record>>) {
-  var whole = Tally.new(3), forward = Tally.new(3), backward = Tally.new(3)
+  allowance = each(0, 2)
+  start = Tally.new(3, allowance: allowance)
+  var whole = copy start, forward = copy start, backward = copy start
   for chunk in chunks {
     for record in chunk { whole.add(record) }
-    forward.join(tally_of(chunk))
+    forward.join(tally_of(chunk, 3, allowance))
   }
 
   for chunk in reverse chunks {
-    var earlier = tally_of(chunk)
+    var earlier = tally_of(chunk, 3, allowance)
     earlier.join(backward)
     backward = earlier
   }
@@ -36,6 +38,22 @@ test "a join never drops the key order of one side" {
   before = tally.summary()
   expect tally.join(next) fails :different_key_tracking
   expect tally.summary() == before
+}
+
+test "tallies with different allowances aren't joined" {
+  (own, other) = each((10, 20), (20, 10), (0, 1), (1, 0))
+  var tally = Tally.new(3, allowance: own), next = Tally.new(3, allowance: other)
+  tally.add(Record { key: 1, hash: 2 })
+  next.add(Record { key: 3, hash: 4 })
+  before = tally.encode()
+  expect tally.join(next) fails :different_allowances(own, other)
+  expect tally.encode() == before
+}
+
+test "an allowance is from 0 to 100,000" {
+  expect Allowance.of(-1) is none and Allowance.of(100_001) is none
+  expect Tally.new().allowance() == 0 and Tally.new().summary().allowance() == 0
+  expect Tally.new(allowance: 100_000).summary().allowance() == 100_000
 }
 
 test "a long batch is the same as its records one by one" {
@@ -109,6 +127,25 @@ test "a summary whose parts don't fit together is refused" {
   )
 
   expect Summary.decode(with_checksum(bytes.encode(saved), summary_seed)) fails Unreadable {}
+}
+
+// A sketch's fields, without its rules.
+data LooseCell { copies: Int }
+data LooseSketch is Bytes { allowance: Int, cells: List<LooseCell> }
+
+fn decode_sketched_tally(allowance: Int, cell_count: Size, extra: [u8] = []) -> Tally {
+  saved = SavedTally { order: Polynomial {}, buckets: [Bucket {}], keys: none }
+  sketch = LooseSketch { allowance, cells: List.filled(cell_count, LooseCell { copies: 0 }) }
+  Tally.decode(
+    with_checksum(concat([bytes.encode(saved), bytes.encode(sketch), extra]), tally_seed)
+  )
+}
+
+test "a sketch that doesn't fit its allowance is refused" {
+  expect decode_sketched_tally(1, 64).allowance() == 1
+  expect decode_sketched_tally(1, 64, [0]) fails Unreadable {}
+  expect decode_sketched_tally(1, each(0, 60, 63, 65)) fails Unreadable {}
+  expect decode_sketched_tally(each(-1, 0, 2, 100_001), each(0, 64)) fails Unreadable {}
 }
 
 // These numbers were worked out from the formulas, with big integers in another language. If this

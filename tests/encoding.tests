@@ -1,7 +1,7 @@
-import streamprint { Comparison, Record, Summary, Tally, Unreadable }
+import streamprint { Allowance, Comparison, Record, Summary, Tally, Unreadable }
 
-fn tally_of(stream: [Record], tracks_key_order: Bool = true) -> Tally {
-  var tally = Tally.new(2, tracks_key_order)
+fn tally_of(stream: [Record], tracks_key_order: Bool = true, allowance: Allowance = 0) -> Tally {
+  var tally = Tally.new(2, tracks_key_order, allowance)
   tally.add_all(stream)
   tally
 }
@@ -11,10 +11,12 @@ test "tallies that were sent as bytes can be added to and joined" (
   b: List<Record>,
   tracks_key_order: Bool,
 ) {
-  var received = Tally.decode(tally_of(a, tracks_key_order).encode())
+  allowance = each(0, 2)
+  var received = Tally.decode(tally_of(a, tracks_key_order, allowance).encode())
   received.add_all(a)
-  received.join(Tally.decode(tally_of(b, tracks_key_order).encode()))
-  expect received.summary().encode() == tally_of(a + a + b, tracks_key_order).summary().encode()
+  received.join(Tally.decode(tally_of(b, tracks_key_order, allowance).encode()))
+  expect received.summary().encode()
+    == tally_of(a + a + b, tracks_key_order, allowance).summary().encode()
 }
 
 test "a summary that was sent as bytes compares as it did" (
@@ -22,10 +24,12 @@ test "a summary that was sent as bytes compares as it did" (
   b: List<Record>,
   tracks_key_order: Bool,
 ) {
-  sent = tally_of(a, tracks_key_order).summary()
+  allowance = each(0, 2)
+  sent = tally_of(a, tracks_key_order, allowance).summary()
   received = Summary.decode(sent.encode())
-  other = tally_of(each(a, b, a.reversed())).summary()
+  other = tally_of(each(a, b, a.reversed()), allowance: allowance).summary()
   expect received.record_count() == a.size and received.bucket_count() == 2
+  expect received.allowance() == allowance
   expect streamprint.compare(received, other) == streamprint.compare(sent, other)
 }
 
@@ -54,7 +58,7 @@ fn damaged_copies(encoded: [u8]) -> List<List<u8>> {
 }
 
 test "damage on the way is refused, and not reported as a difference" {
-  tally = tally_of(sample())
+  tally = tally_of(sample(), allowance: each(0, 1))
   for encoded in damaged_copies(tally.encode()) { expect Tally.decode(encoded) fails Unreadable {} }
   for encoded in damaged_copies(tally.summary().encode()) {
     expect Summary.decode(encoded) fails Unreadable {}
@@ -62,7 +66,7 @@ test "damage on the way is refused, and not reported as a difference" {
 }
 
 test "a tally isn't read as a summary, or a summary as a tally" {
-  tally = tally_of(sample(), each(false, true))
+  tally = tally_of(sample(), each(false, true), each(0, 1))
   expect Summary.decode(tally.encode()) fails Unreadable {}
   expect Tally.decode(tally.summary().encode()) fails Unreadable {}
 }
@@ -80,4 +84,11 @@ test "what the first version saved still matches its stream" {
   saved = each(Summary.decode(first_summary), Tally.decode(first_tally).summary())
   expect streamprint.compare(saved, tally_of(sample()).summary())
     == Comparison { contents: :probably_same, key_order: :probably_same, order: :probably_same }
+}
+
+test "without an allowance, the bytes are the first version's" {
+  expect tally_of(sample()).encode() == first_tally
+  expect tally_of(sample()).summary().encode() == first_summary
+  expect Tally.decode(first_tally).allowance() == 0
+  expect Summary.decode(first_summary).allowance() == 0
 }

@@ -52,6 +52,7 @@ test "each refusal says why" {
   expect "{JoinError.different_key_tracking}" == "only one of the tallies tracks key order"
   expect "{JoinError.too_many_records}"
     == "the tallies have more than 2^63 - 1 records between them"
+  expect "{JoinError.different_allowances(10, 20)}" == "the tallies have allowances of 10 and 20"
   expect "{DifferentBucketCounts { first: 4, second: 8 }}"
     == "one summary has 4 buckets and the other has 8"
   expect "{Unreadable {}}" == "the fingerprint's bytes are damaged, or are of another kind"
