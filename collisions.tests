@@ -1,7 +1,7 @@
 // Streams that were built so that one kind of fingerprint collides. No accident is likely to give
 // these, but they show how the three findings may disagree.
 
-import ./streamprint { Comparison, Finding, Record, Tally }
+import ./streamprint { Allowance, Comparison, Finding, Record, Surplus, Tally }
 import ./polynomial { base }
 import ./record as records
 import ./residue { Residue, modulus }
@@ -19,8 +19,8 @@ fn weighing(weight: Residue, key: u64 = 1) -> Record {
   record
 }
 
-fn compared(a: [Record], b: [Record]) -> Comparison {
-  var first = Tally.new(1), second = Tally.new(1)
+fn compared(a: [Record], b: [Record], allowance: Allowance = 0) -> Comparison {
+  var first = Tally.new(1, true, allowance), second = Tally.new(1, true, allowance)
   first.add_all(a)
   second.add_all(b)
   streamprint.compare(first.summary(), second.summary())
@@ -49,4 +49,16 @@ test "other contents can pass for another order, so a match is only probable" {
   comparison = compared([weighing(1), weighing(4)], [weighing(2), weighing(3)])
   expect comparison == Comparison { contents: same, key_order: differs, order: differs }
   expect "{comparison}" == "key order differs in bucket 0; contents probably match"
+}
+
+test "records aren't named if `contents` missed them, and nor is the list called empty" {
+  comparison = compared([weighing(1), weighing(4)], [weighing(2), weighing(3)], 10)
+  expect comparison.contents == same and comparison.records == :gave_up
+}
+
+test "records that weigh nothing, or the same, are named like any others" {
+  weight = each(Residue(0), 5)
+  lost = [weighing(weight), weighing(weight, key: 2)]
+  expect compared(lost, [], 10).records
+    == :probably(lost.map(record => Surplus { record, side: :first, copies: 1 }))
 }

@@ -20,6 +20,10 @@ pub data Comparison {
   // Whether they have the same records in the same order. If the records of each bucket are in
   // order, and just the buckets are interleaved differently, this differs and lists no bucket.
   order: Finding,
+
+  // Each record that one side holds more often than the other, in order of key and then hash. It's
+  // kept if both sides have the same allowance, and that isn't 0.
+  records: Listing<Surplus> = :not_kept,
 }
 
 // Two summaries can only be compared if they divide their keys in the same way.
@@ -63,6 +67,7 @@ pub fn compare(a: Summary, b: Summary) -> Comparison fails DifferentBucketCounts
       none
     },
     order: if a.order != b.order { :differs(reordered) } else { finding(reordered) },
+    records: named_records(a, b),
   }
 
   prove every x: Stream {

@@ -9,12 +9,12 @@ pub module
 must not panic
 must terminate
 
-part comparison, encoding, proofs/buckets, proofs/comparison
+part comparison, encoding, naming, proofs/buckets, proofs/comparison
 
 import ./key_table { KeyTable }
 import ./polynomial { Count, Polynomial }
 import ./record as records
-import ./residue { Residue }
+import ./residue { Residue, modulus }
 import ./sketch as sketches { Entry, Sketch }
 import ./streams { contents_value, in_bucket, is_interleaving, is_order_of }
 

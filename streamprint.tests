@@ -182,3 +182,25 @@ test "a good checksum on bytes of another shape is refused" {
   expect Tally.decode(with_checksum(body, tally_seed)) fails Unreadable {}
   expect Summary.decode(with_checksum(body, summary_seed)) fails Unreadable {}
 }
+
+// Returns a summary with the buckets of one stream and the sketches of another, as forged bytes
+// may.
+fn spliced(counted: [Record], sketched: [Record]) -> Summary {
+  forged = Summary {
+    ..tally_of(counted).summary(),
+    sketches: tally_of(sketched, 3, 5).summary().sketches,
+  }
+
+  Summary.decode(forged.encode())
+}
+
+test "a list of records that the buckets don't bear out gives up" {
+  (one, changed) = (Record { key: 0, hash: 1 }, Record { key: 0, hash: 2 })
+  other = Record { key: 2, hash: 1 }
+  expect bucket_of(one.key, 3) != bucket_of(other.key, 3)
+  empty = spliced([], [])
+  expect compare(spliced([one], [one]), empty).records is :probably([_])
+
+  sketched: List<Record> = each([], [changed], [other], [one, one], [one, other])
+  expect compare(spliced([one], sketched), empty).records == :gave_up
+}

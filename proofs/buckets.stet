@@ -2,7 +2,6 @@
 
 part of streamprint
 
-import ../residue { modulus }
 import ../streams { bucket_for, weight_of }
 
 spec fn Bucket.is_extension(self, before: Bucket, weight: Int) -> Bool {

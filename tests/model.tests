@@ -1,7 +1,7 @@
 // Checks comparisons against a model that keeps both streams whole. All that the model takes from
 // the package is which bucket a key is in.
 
-import streamprint { Comparison, Finding, Record, Summary, Tally }
+import streamprint { Allowance, Comparison, Finding, Record, Summary, Surplus, Tally }
 
 fn sorted(stream: [Record]) -> List<Record> {
   stream.sorted_by(record => (record.key, record.hash))
@@ -39,15 +39,35 @@ fn expected(a: [Record], b: [Record], bucket_count: Int) -> Comparison {
   }
 }
 
+fn expected_records(a: [Record], b: [Record]) -> List<Surplus> {
+  var distinct = sorted(a + b)
+  distinct.dedup()
+
+  var surpluses = List<Surplus>()
+  for record in distinct {
+    (in_a, in_b) = (a.count(other => other == record), b.count(other => other == record))
+    if in_a > in_b {
+      surpluses.push(Surplus { record, side: :first, copies: in_a - in_b })
+    }
+
+    if in_b > in_a {
+      surpluses.push(Surplus { record, side: :second, copies: in_b - in_a })
+    }
+  }
+
+  surpluses
+}
+
 fn summary_of(
   stream: [Record],
   bucket_count: Int,
   chunk_size: Int,
   tracks_keys: Bool = true,
+  allowance: Allowance = 0,
 ) -> Summary {
-  var whole = Tally.new(bucket_count, tracks_keys)
+  var whole = Tally.new(bucket_count, tracks_keys, allowance)
   for chunk in stream.chunks(chunk_size) {
-    var tally = Tally.new(bucket_count, tracks_keys)
+    var tally = Tally.new(bucket_count, tracks_keys, allowance)
     tally.add_all(chunk)
     whole.join(tally)
   }
@@ -101,6 +121,48 @@ test "a copy with accidents gets the model's answer" (
     expect streamprint.compare(source_summary, summary_of(copied, bucket_count, chunk_sizes.1))
       == expected(source, copied, bucket_count)
   }
+}
+
+// Small records have 36 values, so all the differences are within this.
+const ample = 36
+
+test "with an allowance, the findings are the same and the lists are the model's" (
+  pairs: List<(Small, Small)>,
+  accidents: List<Accident>,
+  bucket_count: Positive,
+  chunk_sizes: (Positive, Positive),
+) {
+  source = pairs.map(((key, hash)) => Record { key, hash })
+  copied = after_accidents(source, accidents)
+  sent = summary_of(copied, bucket_count, chunk_sizes.1, allowance: ample).encode()
+  expect streamprint.compare(
+    summary_of(source, bucket_count, chunk_sizes.0, allowance: ample),
+    Summary.decode(sent),
+  )
+    == Comparison {
+      ..expected(source, copied, bucket_count),
+      records: :probably(expected_records(source, copied)),
+    }
+}
+
+// The smallest allowance stops coping at around 40 differences.
+type Filler = Int where 0 <= it < 80
+
+test "past its allowance, a list is whole or gives up, however the streams were cut" (
+  a: List<Record>,
+  b: List<Record>,
+  filler: Filler,
+) {
+  first = a + List.filled_by(filler, n => Record { key: u64(n), hash: 0 })
+  comparison = streamprint.compare(summary_of(first, 2, 99, true, 1), summary_of(b, 2, 99, true, 1))
+  expect comparison.records is :gave_up
+    or comparison.records == :probably(expected_records(first, b))
+  expect comparison
+    == streamprint.compare(summary_of(first, 2, 7, true, 1), summary_of(b, 2, 1, true, 1))
+
+  reordered =
+    streamprint.compare(summary_of(first.reversed(), 2, 7, true, 1), summary_of(b, 2, 1, true, 1))
+  expect reordered.records == comparison.records
 }
 
 test "interleaving keys never changes the key order" (

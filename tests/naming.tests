@@ -1,0 +1,102 @@
+// What a comparison names, in the cases that the feature was asked for with.
+
+import streamprint {
+  Allowance, Comparison, Listing, Record, Side, Summary, Surplus, Tally, compare,
+}
+
+fn tally_of(pairs: [(u64, u64)], start: Tally = Tally.new(allowance: 10)) -> Tally {
+  var tally = copy start
+  tally.add_all(pairs.map(((key, hash)) => Record { key, hash }))
+  tally
+}
+
+fn compared(
+  a: [(u64, u64)],
+  b: [(u64, u64)],
+  start: Tally = Tally.new(allowance: 10),
+) -> Comparison {
+  compare(tally_of(a, start).summary(), tally_of(b, start).summary())
+}
+
+fn surplus(key: u64, hash: u64, side: Side, copies: Int = 1) -> Surplus {
+  Surplus { record: Record { key, hash }, side, copies }
+}
+
+// Returns a tally of that many copies of one record, by doubling.
+fn repeated(key: u64, hash: u64, copies: Int, allowance: Allowance) -> Tally {
+  var tally = Tally.new(allowance: allowance)
+  for bit in reverse 0..63 {
+    tally.join(tally)
+    if (copies >> bit) % 2 == 1 { tally.add(Record { key, hash }) }
+  }
+
+  tally
+}
+
+const whole: List<(u64, u64)> = [(1, 10), (1, 11), (2, 20), (3, 30)]
+const lacking: List<(u64, u64)> = [(1, 10), (1, 11), (3, 30)]
+
+test "a lost record is named, with the side that has it" {
+  expect compared(whole, lacking).records == :probably([surplus(2, 20, :first)])
+  expect compared(lacking, whole).records == :probably([surplus(2, 20, :second)])
+}
+
+test "a stream differs from itself in nothing" {
+  stream = each(whole, lacking)
+  comparison = compared(stream, stream)
+  expect comparison.records == :probably([])
+  expect "{comparison}" == "contents and order probably match"
+}
+
+test "a changed record is named twice, and a million repeats once" {
+  start = Tally.new(allowance: 3)
+  var second = tally_of([(1, 10), (2, 21)], start)
+  second.join(repeated(3, 30, 1_000_001, 3))
+  comparison = compare(tally_of([(1, 10), (2, 20), (3, 30)], start).summary(), second.summary())
+  expect comparison.records == :probably([
+    surplus(2, 20, :first),
+    surplus(2, 21, :second),
+    surplus(3, 30, :second, 1_000_000),
+  ])
+}
+
+test "any number of copies is counted exactly" {
+  copies = each((1 << 61) - 2, (1 << 61) - 1, 1 << 62, Int.max_value())
+  most = u64.max_value()
+  (full, empty) = (repeated(most, most, copies, 1).summary(), Tally.new(allowance: 1).summary())
+  expect compare(full, empty).records == :probably([surplus(most, most, :first, copies)])
+  expect compare(empty, full).records == :probably([surplus(most, most, :second, copies)])
+}
+
+test "records that only moved aren't named" {
+  (first_tracks, second_tracks) = (each(false, true), each(false, true))
+  first = tally_of(whole, Tally.new(1, first_tracks, 10))
+  second = tally_of([(1, 11), (1, 10), (3, 30), (2, 20)], Tally.new(1, second_tracks, 10))
+  comparison = compare(first.summary(), second.summary())
+  expect comparison.records == :probably([])
+}
+
+test "hashes come back whole, and in order" {
+  (m, p) = (u64.max_value(), u64((1 << 61) - 1))
+  comparison = compared([(m, m), (0, 0), (p, p)], [])
+  expect comparison.records
+    == :probably([surplus(0, 0, :first), surplus(p, p, :first), surplus(m, m, :first)])
+}
+
+test "too many records of one key aren't named" {
+  comparison = compared(List.filled_by(100_000, n => (u64(1), u64(n))), [])
+  expect comparison.records == :gave_up
+}
+
+// The summary of `whole`, as the version before allowances saved it.
+const saved_before: [u8] = embed "golden/four_records.bin"
+
+test "nothing is kept unless both sides have the same allowance" {
+  first = each(tally_of(whole).summary(), Summary.decode(saved_before))
+  second = tally_of(lacking, Tally.new(allowance: each(0, 20))).summary()
+  for comparison in [compare(first, second), compare(second, first)] {
+    expect comparison == compared(whole, lacking, Tally.new())
+    expect comparison.records == :not_kept
+    expect "{comparison}" == "contents differ in bucket {streamprint.bucket_of(2)}"
+  }
+}
