@@ -62,3 +62,12 @@ test "records that weigh nothing, or the same, are named like any others" {
   expect compared(lost, [], 10).records
     == :probably(lost.map(record => Surplus { record, side: :first, copies: 1 }))
 }
+
+test "a key is named if it only lost a record that weighs nothing" {
+  expect compared([weighing(0), weighing(7)], [weighing(7)], 10).keys == :probably([1])
+}
+
+test "keys aren't named if `key_order` missed them" {
+  comparison = compared([weighing(5)], [weighing(5, key: 2)], 10)
+  expect comparison.key_order == same and comparison.keys == :gave_up
+}

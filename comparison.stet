@@ -24,6 +24,10 @@ pub data Comparison {
   // Each record that one side holds more often than the other, in order of key and then hash. It's
   // kept if both sides have the same allowance, and that isn't 0.
   records: Listing<Surplus> = :not_kept,
+
+  // Each key whose own records differ, in contents or in order, in ascending order. It's kept if
+  // `records` is, and both tallies tracked key order.
+  keys: Listing<u64> = :not_kept,
 }
 
 // Two summaries can only be compared if they divide their keys in the same way.
@@ -68,6 +72,7 @@ pub fn compare(a: Summary, b: Summary) -> Comparison fails DifferentBucketCounts
     },
     order: if a.order != b.order { :differs(reordered) } else { finding(reordered) },
     records: named_records(a, b),
+    keys: named_keys(a, b),
   }
 
   prove every x: Stream {

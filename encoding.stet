@@ -68,6 +68,9 @@ pub fn Summary.decode(encoded: [u8]) -> Summary fails Unreadable {
   (saved, sketched) = parts_of<SavedSummary, Sketches>(checked(encoded, summary_seed))
   if not buckets_add_up(saved.buckets, saved.order) { fail Unreadable {} }
   if saved.key_order is some(sums) and sums.size != saved.buckets.size { fail Unreadable {} }
+  if sketched is some(kept) and (kept.keys is none) != (saved.key_order is none) {
+    fail Unreadable {}
+  }
 
   Summary {
     order: saved.order,

@@ -5,9 +5,11 @@
 
 part proofs/key_table, proofs/key_order
 
+import splitmix
 import ./polynomial { Polynomial }
 import ./record as records { BucketCount, Record }
 import ./residue { Residue, modulus }
+import ./sketch as sketches { Allowance, Entry, Sketch }
 import ./streams { Stream, are_key_orders_of }
 
 // A key, and the fingerprint of its records. A slot with no records is vacant.
@@ -208,6 +210,27 @@ pub fn KeyTable.bucket_sums(self, bucket_count: BucketCount) -> List<Residue> {
   }
 
   sums
+}
+
+// Returns a sketch of the keys, in which a key cancels out if its fingerprint is the same on both
+// sides.
+pub fn KeyTable.sketch(self, allowance: Allowance) -> Sketch {
+  require allowance >= 1
+  claim result.allowance == allowance
+
+  var sketch = Sketch.new(allowance)
+  for slot in @slots {
+    if not slot.is_vacant() { sketch.add(slot.as_entry()) }
+  }
+
+  sketch
+}
+
+// A key's fingerprint is mixed down to 63 bits, and goes in as its number of copies. As the hash,
+// it would leave two entries for a key that both sides have, and use up twice the allowance.
+fn Slot.as_entry(self) -> Entry {
+  digest = splitmix.mix(records.scrambled(u64(@order.count)) +% @order.value)
+  Entry { record: Record { key: @key, hash: 0 }, copies: Int(digest >> 1) }
 }
 
 inline fn store(edit slots: [Slot], at: Size, slot: Slot) {

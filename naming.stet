@@ -68,3 +68,26 @@ fn puts_right(first: [Bucket], second: [Bucket], surpluses: [Surplus]) -> Bool {
     counts[at] == bucket.order.count and sums[at] == bucket.contents
   }
 }
+
+fn named_keys(a: Summary, b: Summary) -> Listing<u64> {
+  require a.buckets.size == b.buckets.size
+
+  first = a.sketches?.keys else return :not_kept
+  second = b.sketches?.keys else return :not_kept
+  if first.allowance != second.allowance { return :not_kept }
+
+  entries = first.differences(second) else return :gave_up
+  if entries.any(entry => entry.record.hash != 0) { return :gave_up }  // These aren't keys.
+
+  keys = entries.map(entry => entry.record.key)
+  if fill_differing_buckets(a, b, keys) { :probably(keys) } else { :gave_up }
+}
+
+// Whether the buckets that these keys are in are just those whose key order differs.
+fn fill_differing_buckets(a: Summary, b: Summary, keys: [u64]) -> Bool {
+  require a.buckets.size == b.buckets.size
+
+  var has_key = List.filled(a.buckets.size, false)
+  for key in keys { has_key[bucket_of(key, a.buckets.size)] = true }
+  every at in 0..a.buckets.size { has_key[at] == key_order_differs(a, b, at) }
+}

@@ -210,7 +210,8 @@ pub fn Tally.join(edit self, take next: Tally) fails JoinError {
 }
 
 // What a summary keeps if it has an allowance.
-data Sketches is Bytes { records: Sketch }
+data Sketches is Bytes { records: Sketch, keys: Sketch? }
+  where if keys is some(sketch) { sketch.allowance == records.allowance }
 
 // A stream's finished fingerprints. Its size depends only on the tally's settings.
 pub type Summary {
@@ -218,7 +219,10 @@ pub type Summary {
   buckets: List<Bucket>,
   key_order: List<Residue>?,
   sketches: Sketches? = none,
-} where buckets.size >= 1 and if key_order is some(sums) { sums.size == buckets.size }
+}
+  where buckets.size >= 1
+    and if key_order is some(sums) { sums.size == buckets.size }
+    and if sketches is some(kept) { (kept.keys is none) == (key_order is none) }
   claim record_count_of(@buckets) == @order.count
 
 // Returns the fingerprints of the records so far. More can still be added afterward.
@@ -234,7 +238,10 @@ pub fn Tally.summary(self) -> Summary {
     order: @order,
     buckets: @buckets,
     key_order: @keys.map(keys => keys.bucket_sums(@buckets.size)),
-    sketches: @sketch.map(sketch => Sketches { records: sketch }),
+    sketches: @sketch.map(sketch => Sketches {
+      records: sketch,
+      keys: @keys.map(keys => keys.sketch(sketch.allowance)),
+    }),
   }
 }
 

@@ -204,3 +204,34 @@ test "a list of records that the buckets don't bear out gives up" {
   sketched: List<Record> = each([], [changed], [other], [one, one], [one, other])
   expect compare(spliced([one], sketched), empty).records == :gave_up
 }
+
+test "a list of keys that the buckets don't bear out gives up" {
+  (one, other) = (Record { key: 0, hash: 1 }, Record { key: 2, hash: 1 })
+  empty = spliced([], [])
+  expect compare(spliced([one], [one]), empty).keys == :probably([0])
+
+  sketched: List<Record> = each([], [other], [one, other])
+  expect compare(spliced([one], sketched), empty).keys == :gave_up
+}
+
+test "a sketch of records doesn't pass for one of keys" {
+  tally = tally_of([Record { key: 0, hash: 1 }, Record { key: 0, hash: 2 }], 3, 5)
+  sketch = tally.sketch else panic("it has an allowance")
+  forged = Summary { ..tally.summary(), sketches: Sketches { records: sketch, keys: sketch } }
+  expect compare(forged, spliced([], [])).keys == :gave_up
+}
+
+data LooseSketches is Bytes { records: Sketch, keys: Sketch? }
+
+fn decode_sketched_summary(key_order: List<Residue>?, keys: Sketch?) -> Summary {
+  saved = SavedSummary { order: Polynomial {}, buckets: [Bucket {}], key_order }
+  body = body_of(saved, some(LooseSketches { records: Sketch.new(1), keys }))
+  Summary.decode(with_checksum(body, summary_seed))
+}
+
+test "a sketch of keys that doesn't fit its summary is refused" {
+  expect decode_sketched_summary([0], Sketch.new(1)).allowance() == 1
+  expect decode_sketched_summary([0], Sketch.new(2)) fails Unreadable {}
+  expect decode_sketched_summary([0], none) fails Unreadable {}
+  expect decode_sketched_summary(none, Sketch.new(1)) fails Unreadable {}
+}

@@ -58,6 +58,12 @@ fn expected_records(a: [Record], b: [Record]) -> List<Surplus> {
   surpluses
 }
 
+fn expected_keys(a: [Record], b: [Record]) -> List<u64> {
+  var keys = (a + b).map(record => record.key).sorted()
+  keys.dedup()
+  keys.filter(key => a.filter(one => one.key == key) != b.filter(one => one.key == key))
+}
+
 fn summary_of(
   stream: [Record],
   bucket_count: Int,
@@ -142,6 +148,7 @@ test "with an allowance, the findings are the same and the lists are the model's
     == Comparison {
       ..expected(source, copied, bucket_count),
       records: :probably(expected_records(source, copied)),
+      keys: :probably(expected_keys(source, copied)),
     }
 }
 
@@ -155,6 +162,7 @@ test "past its allowance, a list is whole or gives up, however the streams were 
 ) {
   first = a + List.filled_by(filler, n => Record { key: u64(n), hash: 0 })
   comparison = streamprint.compare(summary_of(first, 2, 99, true, 1), summary_of(b, 2, 99, true, 1))
+  expect comparison.keys is :gave_up or comparison.keys == :probably(expected_keys(first, b))
   expect comparison.records is :gave_up
     or comparison.records == :probably(expected_records(first, b))
   expect comparison
@@ -163,6 +171,9 @@ test "past its allowance, a list is whole or gives up, however the streams were 
   reordered =
     streamprint.compare(summary_of(first.reversed(), 2, 7, true, 1), summary_of(b, 2, 1, true, 1))
   expect reordered.records == comparison.records
+
+  grouped = summary_of(first.sorted_by(record => record.key), 2, 7, true, 1)
+  expect streamprint.compare(grouped, summary_of(b, 2, 1, true, 1)).keys == comparison.keys
 }
 
 test "interleaving keys never changes the key order" (

@@ -39,12 +39,14 @@ const lacking: List<(u64, u64)> = [(1, 10), (1, 11), (3, 30)]
 test "a lost record is named, with the side that has it" {
   expect compared(whole, lacking).records == :probably([surplus(2, 20, :first)])
   expect compared(lacking, whole).records == :probably([surplus(2, 20, :second)])
+  expect compared(whole, lacking).keys == :probably([2])
+  expect compared(lacking, whole).keys == :probably([2])
 }
 
 test "a stream differs from itself in nothing" {
   stream = each(whole, lacking)
   comparison = compared(stream, stream)
-  expect comparison.records == :probably([])
+  expect comparison.records == :probably([]) and comparison.keys == :probably([])
   expect "{comparison}" == "contents and order probably match"
 }
 
@@ -58,6 +60,7 @@ test "a changed record is named twice, and a million repeats once" {
     surplus(2, 21, :second),
     surplus(3, 30, :second, 1_000_000),
   ])
+  expect comparison.keys == :probably([2, 3])
 }
 
 test "any number of copies is counted exactly" {
@@ -66,14 +69,23 @@ test "any number of copies is counted exactly" {
   (full, empty) = (repeated(most, most, copies, 1).summary(), Tally.new(allowance: 1).summary())
   expect compare(full, empty).records == :probably([surplus(most, most, :first, copies)])
   expect compare(empty, full).records == :probably([surplus(most, most, :second, copies)])
+  expect compare(full, empty).keys == :probably([most])
 }
 
-test "records that only moved aren't named" {
+test "a key is named if its own records moved, and not if they only passed those of others" {
   (first_tracks, second_tracks) = (each(false, true), each(false, true))
   first = tally_of(whole, Tally.new(1, first_tracks, 10))
   second = tally_of([(1, 11), (1, 10), (3, 30), (2, 20)], Tally.new(1, second_tracks, 10))
   comparison = compare(first.summary(), second.summary())
   expect comparison.records == :probably([])
+  expect comparison.keys == if first_tracks and second_tracks { :probably([1]) } else { :not_kept }
+}
+
+test "a key that both sides have uses up the allowance only once" {
+  (a, b) =
+    (List.filled_by(2000, n => (u64(n), u64(1))), List.filled_by(2000, n => (u64(n), u64(2))))
+  expect compared(a, b, Tally.new(1, allowance: 2000)).keys
+    == :probably(List.filled_by(2000, n => u64(n)))
 }
 
 test "hashes come back whole, and in order" {
@@ -81,11 +93,12 @@ test "hashes come back whole, and in order" {
   comparison = compared([(m, m), (0, 0), (p, p)], [])
   expect comparison.records
     == :probably([surplus(0, 0, :first), surplus(p, p, :first), surplus(m, m, :first)])
+  expect comparison.keys == :probably([0, p, m])
 }
 
-test "too many records of one key aren't named" {
+test "a key is named even if it lost too many records to name" {
   comparison = compared(List.filled_by(100_000, n => (u64(1), u64(n))), [])
-  expect comparison.records == :gave_up
+  expect comparison.records == :gave_up and comparison.keys == :probably([1])
 }
 
 // The summary of `whole`, as the version before allowances saved it.
@@ -96,7 +109,7 @@ test "nothing is kept unless both sides have the same allowance" {
   second = tally_of(lacking, Tally.new(allowance: each(0, 20))).summary()
   for comparison in [compare(first, second), compare(second, first)] {
     expect comparison == compared(whole, lacking, Tally.new())
-    expect comparison.records == :not_kept
+    expect comparison.records == :not_kept and comparison.keys == :not_kept
     expect "{comparison}" == "contents differ in bucket {streamprint.bucket_of(2)}"
   }
 }
