@@ -131,16 +131,41 @@ fn finding(take buckets: List<Size>) -> Finding {
   if buckets.is_empty() { :probably_same } else { :differs(buckets) }
 }
 
-// Says in one line what the most serious difference is.
+// Says in one line what the most serious difference is, and then what each list has to add.
 Comparison is Shown {
   fn text(self) -> Text {
-    if @contents is :differs(buckets) { return "contents differ{place(buckets)}" }
+    @headline()
+      + listing_text("records", @records, surplus => "{surplus}")
+      + listing_text("keys", @keys, key => "{key}")
+  }
+}
 
-    match (@key_order, @order) {
-      (some(:differs(buckets)), _) => "key order differs{place(buckets)}; contents probably match"
-      (some(:probably_same), :differs(_)) => "order differs; contents and key order probably match"
-      (none, :differs(buckets)) => "order differs{place(buckets)}; contents probably match"
-      (_, :probably_same) => "contents and order probably match"
+fn Comparison.headline(self) -> Text {
+  if @contents is :differs(buckets) { return "contents differ{place(buckets)}" }
+
+  match (@key_order, @order) {
+    (some(:differs(buckets)), _) => "key order differs{place(buckets)}; contents probably match"
+    (some(:probably_same), :differs(_)) => "order differs; contents and key order probably match"
+    (none, :differs(buckets)) => "order differs{place(buckets)}; contents probably match"
+    (_, :probably_same) => "contents and order probably match"
+  }
+}
+
+const max_items_shown = 10
+
+fn listing_text<Item>(title: Str, listing: Listing<Item>, describe: fn(Item) -> Text) -> Text {
+  match listing {
+    :not_kept | :probably([]) => ""
+    :gave_up => "\nthe list of {title} gave up, and a larger allowance may help"
+    :probably(items) => {
+      shown = items.first_items(max_items_shown)
+      var text = "\n{title}, probably:"
+      for item in shown { text.add("\n  {describe(item)}") }
+      if items.size > shown.size {
+        text.add("\n  and {(items.size - shown.size).with_commas()} more")
+      }
+
+      text
     }
   }
 }

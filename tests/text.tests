@@ -1,6 +1,8 @@
 // What a person is told. The findings are written by hand, so that every combination is tried.
 
-import streamprint { Comparison, DifferentBucketCounts, Finding, JoinError, Unreadable }
+import streamprint {
+  Comparison, DifferentBucketCounts, Finding, JoinError, Listing, Record, Surplus, Unreadable,
+}
 
 const same: Finding = :probably_same
 
@@ -35,6 +37,51 @@ test "the buckets of `order` are only shown if key order wasn't tracked" {
   expect text_of(same, none, :differs([])) == "order differs; contents probably match"
   expect text_of(same, same, each(:differs([]), :differs([3, 8])))
     == "order differs; contents and key order probably match"
+}
+
+fn lines_after_first(records: Listing<Surplus>, keys: Listing<u64>) -> List<Text> {
+  comparison = Comparison { contents: :differs([5]), key_order: same, order: same, records, keys }
+  text = "{comparison}"
+  lines = text.lines()
+  expect lines[0] == "contents differ in bucket 5" and not text.ends_with("\n")
+  lines[1..].map(line => "{line}")
+}
+
+test "a list that's empty or not kept adds nothing" {
+  expect lines_after_first(each(:not_kept, :probably([])), each(:not_kept, :probably([]))) == []
+}
+
+test "each list is called probable, or says that it gave up" {
+  records: Listing<Surplus> = :probably([
+    Surplus { record: Record { key: 2, hash: u64.max_value() }, side: :first, copies: 1 },
+    Surplus { record: Record { key: 3, hash: 30 }, side: :second, copies: 1_000_000 },
+  ])
+
+  expect lines_after_first(records, :gave_up) == [
+    "records, probably:",
+    "  (2, 18446744073709551615): the first has 1 more",
+    "  (3, 30): the second has 1,000,000 more",
+    "the list of keys gave up, and a larger allowance may help",
+  ]
+
+  expect lines_after_first(:gave_up, :probably([2, 3000])) == [
+    "the list of records gave up, and a larger allowance may help",
+    "keys, probably:",
+    "  2",
+    "  3000",
+  ]
+}
+
+fn last_line_for_keys(count: Size) -> Text {
+  lines = lines_after_first(:not_kept, :probably(List.filled_by(count, n => u64(n))))
+  "{lines.size}:{lines[lines.size - 1]}"
+}
+
+test last_line_for_keys {
+  9    => "10:  8"
+  10   => "11:  9"
+  11   => "12:  and 1 more"
+  1010 => "12:  and 1,000 more"
 }
 
 test "no text hides a difference, or is sure of a match" (comparison: Comparison) {
