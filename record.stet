@@ -19,13 +19,15 @@ pub inline fn scrambled(key: u64) -> u64 { splitmix.mix(key +% key_offset) }
 
 // The number that stands for this record in every fingerprint. Without the mixing, hashes of 1 and
 // 4 would have the sum of 2 and 3, and two keys could trade records unnoticed.
-pub inline fn weight(record: Record) -> Residue { residue.reduce(mixed(record)) }
+pub inline fn weight(record: Record) -> Residue {
+  residue.reduce(splitmix.mix(scrambled(record.key) +% record.hash))
+}
 
-// The number that places this record in a sketch, and confirms it when it's read back. The key goes
-// in a second time, so that records of two keys that have the same weight are still told apart.
-pub inline fn signature(record: Record) -> u64 { splitmix.mix(mixed(record) +% record.key) }
-
-inline fn mixed(record: Record) -> u64 { splitmix.mix(scrambled(record.key) +% record.hash) }
+// The number that places this record in a sketch, and confirms it when it's read back. It isn't
+// drawn from the weight, so records that weigh the same are still told apart.
+pub inline fn signature(record: Record) -> u64 {
+  splitmix.mix(scrambled(record.key) +% record.hash *% splitmix.increment)
+}
 
 pub inline fn bucket_of(key: u64, bucket_count: BucketCount) -> Size {
   claim result < bucket_count

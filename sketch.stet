@@ -72,7 +72,7 @@ const row_count = 4
 fn row_size(allowance: Allowance) -> Size { max((256 * allowance).isqrt(), 2 * allowance / 5) }
 
 pub type Sketch { pub readonly allowance: Allowance, cells: List<Cell> }
-  where allowance >= 1 and cells.size == row_count * row_size(allowance)
+  claim @allowance >= 1 and @cells.size == row_count * row_size(@allowance)
 
 pub Sketch is Bytes
 
