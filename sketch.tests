@@ -79,3 +79,17 @@ test "a cell with the most extreme sums gives no entry" {
   copies = each(-1, 1, Int.min_value())
   expect Cell { copies, keys: sum, hashes: sum, signatures: sum }.only_entry() is none
 }
+
+// These numbers were worked out from the formulas, in another language. If this test has to change,
+// sketches that were saved earlier can no longer be read against new ones.
+test "a record's cells never change" {
+  expect [1, 10, 1000, 1600, 100_000].map(allowance => row_size(allowance))
+    == [16, 50, 505, 640, 40_000]
+
+  var expected = List.filled(4 * 505, Cell {})
+  for at in [428, 856, 1183, 1803] {
+    expected[at] = Cell { copies: 1, keys: 2, hashes: 20, signatures: 0xd951_ab87_8bb5_843f }
+  }
+
+  expect sketch_of([entry(2, 20)], 1000).cells == expected
+}

@@ -177,6 +177,12 @@ test "the fingerprints never change" {
   }
 }
 
+test "a key's entry in a sketch never changes" {
+  var expected = Sketch.new(1)
+  expected.add(Entry { record: Record { key: 2, hash: 0 }, copies: 0x6ef9_4215_5cd0_066f })
+  expect tally_of([Record { key: 2, hash: 20 }], 3, 1).summary().sketches?.keys == expected
+}
+
 test "a good checksum on bytes of another shape is refused" {
   body = bytes.encode("not a fingerprint")
   expect Tally.decode(with_checksum(body, tally_seed)) fails Unreadable {}

@@ -1,4 +1,4 @@
-import streamprint { Allowance, Comparison, Record, Summary, Tally, Unreadable }
+import streamprint { Allowance, Comparison, Record, Summary, Surplus, Tally, Unreadable }
 
 fn tally_of(stream: [Record], tracks_key_order: Bool = true, allowance: Allowance = 0) -> Tally {
   var tally = Tally.new(2, tracks_key_order, allowance)
@@ -91,4 +91,14 @@ test "without an allowance, the bytes are the first version's" {
   expect tally_of(sample()).summary().encode() == first_summary
   expect Tally.decode(first_tally).allowance() == 0
   expect Summary.decode(first_summary).allowance() == 0
+}
+
+const sketched_tally: [u8] = embed "golden/sketched_tally.bin"
+const sketched_summary: [u8] = embed "golden/sketched_summary.bin"
+
+test "what the first version with allowances saved still names a lost record" {
+  saved = each(Summary.decode(sketched_summary), Tally.decode(sketched_tally).summary())
+  comparison = streamprint.compare(saved, tally_of(sample()[1..], allowance: 1).summary())
+  expect comparison.records == :probably([Surplus { record: sample()[0], side: :first, copies: 1 }])
+  expect comparison.keys == :probably([0])
 }
