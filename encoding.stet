@@ -84,6 +84,8 @@ fn body_of<First: Bytes<Anywhere>, Second: Bytes<Anywhere>>(
   first: First,
   second: Second?,
 ) -> List<u8> {
+  claim is_body_of(result, first, second)
+
   var body = bytes.encode(first)
   if second is some(value) { bytes.encode_to(value, edit body) }
   body
@@ -91,6 +93,12 @@ fn body_of<First: Bytes<Anywhere>, Second: Bytes<Anywhere>>(
 
 fn parts_of<First: Bytes<Anywhere>, Second: Bytes<Anywhere>>(body: [u8]) -> (First, Second?)
     fails Unreadable {
+  claim every first: First {
+    every second: Second? {
+      if is_body_of(body, first, second) { succeeds and identical(result, (first, second)) }
+    }
+  }
+
   var at = 0
   first = bytes.try_decode_at<First>(body, edit at) else fail Unreadable {}
   if at == body.size { return (first, none) }
@@ -134,13 +142,13 @@ fn table_of(slots: [Slot], whole: Polynomial) -> KeyTable fails Unreadable {
 // Whether these are bytes that `encode` could return for this tally.
 pub spec fn Tally.is_encoded_as(self, encoded: [u8]) -> Bool {
   has_checksum(encoded, tally_seed) and any saved: SavedTally {
-    bytes.spells(encoded[..encoded.size - 8], saved) and saved.is_from(self)
+    is_body_of(encoded[..encoded.size - 8], saved, @sketch) and saved.is_from(self)
   }
 }
 
 pub spec fn Summary.is_encoded_as(self, encoded: [u8]) -> Bool {
   has_checksum(encoded, summary_seed) and any saved: SavedSummary {
-    bytes.spells(encoded[..encoded.size - 8], saved) and saved.is_from(self)
+    is_body_of(encoded[..encoded.size - 8], saved, @sketches) and saved.is_from(self)
   }
 }
 
@@ -148,10 +156,22 @@ pub spec fn Summary.is_encoded_as(self, encoded: [u8]) -> Bool {
 pub spec fn Tally.has_fingerprints_of(self, other: Tally) -> Bool {
   @order == other.order
     and @buckets == other.buckets
+    and @sketch == other.sketch
     and (@keys is none) == (other.keys is none)
     and if @keys is some(keys) and other.keys is some(other_keys) {
       key_table.has_same_orders(keys.slots, other_keys.slots)
     }
+}
+
+spec fn is_body_of<First: Bytes<Anywhere>, Second: Bytes<Anywhere>>(
+  body: [u8],
+  first: First,
+  second: Second?,
+) -> Bool {
+  value = second else return bytes.spells(body, first)
+  any cut in 0..body.size {
+    bytes.spells(body[..cut], first) and bytes.spells(body[cut..], value)
+  }
 }
 
 spec fn has_checksum(encoded: [u8], seed: u64) -> Bool {

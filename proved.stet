@@ -1,7 +1,7 @@
 // The package's rules, stated on its real calls from start to finish. This file is only here for
 // its proofs, and users can't import it.
 
-import ./streamprint { BucketCount, Comparison, Record, Summary, Tally }
+import ./streamprint { Allowance, BucketCount, Comparison, Record, Summary, Tally }
 import ./streams { Shares, Slip, bucket_for, is_interleaving }
 
 // Every way to arrive at a tally. Joins can be grouped in any way, and a tally can be sent as bytes
@@ -23,49 +23,64 @@ spec fn stream_of(history: History) -> [Record] {
   }
 }
 
-fn tally_of(history: History, bucket_count: BucketCount, tracks_key_order: Bool) -> Tally {
+fn tally_of(
+  history: History,
+  bucket_count: BucketCount,
+  tracks_key_order: Bool,
+  allowance: Allowance,
+) -> Tally {
   claim if succeeds { result.describes(stream_of(history)) }
   claim if succeeds { result.record_count() == stream_of(history).size }
   claim if succeeds {
-    result.bucket_count() == bucket_count and result.tracks_key_order() == tracks_key_order
+    result.bucket_count() == bucket_count
+      and result.tracks_key_order() == tracks_key_order
+      and result.allowance() == allowance
   }
 
   claim if fails { stream_of(history).size > Int.max_value() }
 
   match history {
-    :started => Tally.new(bucket_count, tracks_key_order)
+    :started => Tally.new(bucket_count, tracks_key_order, allowance)
     :added(earlier, record) => {
-      var tally = tally_of(earlier, bucket_count, tracks_key_order)
+      var tally = tally_of(earlier, bucket_count, tracks_key_order, allowance)
       tally.add(record)
       tally
     }
     :added_all(earlier, batch) => {
-      var tally = tally_of(earlier, bucket_count, tracks_key_order)
+      var tally = tally_of(earlier, bucket_count, tracks_key_order, allowance)
       tally.add_all(batch)
       tally
     }
     :joined(first, second) => {
-      var tally = tally_of(first, bucket_count, tracks_key_order)
-      tally.join(tally_of(second, bucket_count, tracks_key_order))
+      var tally = tally_of(first, bucket_count, tracks_key_order, allowance)
+      tally.join(tally_of(second, bucket_count, tracks_key_order, allowance))
       tally
     }
-    :sent(earlier) => Tally.decode(tally_of(earlier, bucket_count, tracks_key_order).encode())
+    :sent(earlier) =>
+      Tally.decode(tally_of(earlier, bucket_count, tracks_key_order, allowance).encode())
   }
 }
 
 // One side of a comparison. The two sides needn't agree on any of this.
-pub data Side { history: History, tracks_key_order: Bool, sends_summary: Bool }
+pub data Side {
+  history: History,
+  tracks_key_order: Bool,
+  allowance: Allowance,
+  sends_summary: Bool,
+}
 
 fn summary_of(side: Side, bucket_count: BucketCount) -> Summary {
   claim if succeeds { result.describes(stream_of(side.history)) }
   claim if succeeds { result.record_count() == stream_of(side.history).size }
   claim if succeeds {
-    result.bucket_count() == bucket_count and result.tracks_key_order() == side.tracks_key_order
+    result.bucket_count() == bucket_count
+      and result.tracks_key_order() == side.tracks_key_order
+      and result.allowance() == side.allowance
   }
 
   claim if fails { stream_of(side.history).size > Int.max_value() }
 
-  summary = tally_of(side.history, bucket_count, side.tracks_key_order).summary()
+  summary = tally_of(side.history, bucket_count, side.tracks_key_order, side.allowance).summary()
   if side.sends_summary { Summary.decode(summary.encode()) } else { summary }
 }
 

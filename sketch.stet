@@ -78,12 +78,16 @@ pub Sketch is Bytes
 
 pub fn Sketch.new(allowance: Allowance) -> Sketch {
   require allowance >= 1
+  claim result.allowance == allowance
 
   Sketch { allowance, cells: List.filled(row_count * row_size(allowance), Cell {}) }
 }
 
 // Returns a record's cell in each row. Read as a fraction, its signature has a digit for each.
 inline fn places(record: Record, cell_count: Size) -> [Size; row_count] {
+  proved require cell_count >= row_count
+  claim every at in result { at < cell_count }
+
   width = u64(cell_count / row_count)
   var found: [Size; row_count] = [0; row_count], fraction = records.signature(record)
   for row in 0..row_count {
@@ -109,6 +113,9 @@ pub fn Sketch.join(edit self, other: Sketch) {
 // records that they agree on, in order of key and then hash. Returns none unless it finds them all.
 pub fn Sketch.differences(self, other: Sketch) -> List<Entry>? {
   require @allowance == other.allowance
+  claim if result is some(entries) {
+    every entry in entries { entry.is_difference() }
+  }
 
   var cells = List.filled_by(@cells.size, at => @cells[at].minus(other.cells[at]))
   var unread: List<Size> = List.filled_by(cells.size, at => Size(at)), found = List<Entry>()
@@ -117,6 +124,7 @@ pub fn Sketch.differences(self, other: Sketch) -> List<Entry>? {
   // cells. Only forged cells could go on for longer.
   while found.size < cells.size and unread.pop() is some(next) {
     decreases (cells.size - found.size, unread.size)
+    invariant every entry in found { entry.is_difference() }
 
     entry = cells[next].only_entry() else continue
     cell = cells[next]
@@ -136,3 +144,7 @@ pub fn Sketch.differences(self, other: Sketch) -> List<Entry>? {
 fn repeats_a_record(sorted: [Entry]) -> Bool {
   any at in 1..sorted.size { sorted[at - 1].record == sorted[at].record }
 }
+
+// The claims above are written in terms of these definitions, which are never compiled.
+
+pub spec fn Entry.is_difference(self) -> Bool { @copies != 0 and @copies != Int.min_value() }
