@@ -47,12 +47,16 @@ pub fn compare(a: Summary, b: Summary) -> Comparison fails DifferentBucketCounts
 
   claim if succeeds { result.lists_buckets_in_order(a.bucket_count()) }
   claim if succeeds { result.has_nested_findings() }
+  claim if succeeds { result.keeps_lists_for(a.allowance(), b.allowance()) }
+  claim if succeeds { result.names_in_order() }
+  claim if succeeds { result.has_findings_behind_names(a.bucket_count()) }
   claim every x: Stream {
     every y: Stream {
       if succeeds and a.describes(x.records) and b.describes(y.records) {
         result.has_only_real_differences(x.records, y.records, a.bucket_count())
           and result.names_every_miscount(x.records, y.records, a.bucket_count())
           and result.reports_unequal_fingerprints(x.records, y.records, a.bucket_count())
+          and result.accounts_for_contents(x.records, y.records, a.bucket_count())
       }
     }
   }
@@ -79,10 +83,12 @@ pub fn compare(a: Summary, b: Summary) -> Comparison fails DifferentBucketCounts
     every y: Stream {
       if a.describes(x.records) and b.describes(y.records) {
         comparison.has_only_real_differences(x.records, y.records, count)
+          and comparison.accounts_for_contents(x.records, y.records, count)
       }
     }
   } by {
     differences_are_real(a, b, comparison, x.records, y.records)
+    contents_are_accounted_for(a, b, comparison, x.records, y.records)
   }
 
   comparison

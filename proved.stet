@@ -1,7 +1,7 @@
 // The package's rules, stated on its real calls from start to finish. This file is only here for
 // its proofs, and users can't import it.
 
-import ./streamprint { Allowance, BucketCount, Comparison, Record, Summary, Tally }
+import ./streamprint { Allowance, BucketCount, Comparison, Record, Summary, Tally, extra_on }
 import ./streams { Shares, Slip, bucket_for, is_interleaving }
 
 // Every way to arrive at a tally. Joins can be grouped in any way, and a tally can be sent as bytes
@@ -139,6 +139,42 @@ pub fn compare_sides(a: Side, b: Side, bucket_count: BucketCount) -> Comparison 
   claim if succeeds { result.reports_unequal_fingerprints(x, y, bucket_count) }
   claim if succeeds { result.lists_buckets_in_order(bucket_count) }
   claim if succeeds { result.has_nested_findings() }
+  claim if succeeds { result.keeps_lists_for(a.allowance, b.allowance) }
+  claim if succeeds { result.names_in_order() }
+  claim if succeeds { result.has_findings_behind_names(bucket_count) }
+  claim if succeeds { result.accounts_for_contents(x, y, bucket_count) }
 
   streamprint.compare(summary_of(a, bucket_count), summary_of(b, bucket_count))
+}
+
+// If the second side is put right just as a list of records says, its contents then match.
+pub fn compare_after_repair(
+  a: Side,
+  b: Side,
+  repaired: Side,
+  bucket_count: BucketCount,
+) -> (Comparison, Comparison) {
+  spec y = stream_of(b.history)
+  spec z = stream_of(repaired.history)
+
+  claim if succeeds
+      and result.0.records is :probably(surpluses)
+      and is_permutation(z + extra_on(:second, surpluses), y + extra_on(:first, surpluses)) {
+    result.1.contents is :probably_same
+  }
+
+  before = compare_sides(a, b, bucket_count)
+  after = compare_sides(a, repaired, bucket_count)
+  spec surpluses = if before.records is :probably(named) { named } else { [] }
+  spec (extra, lacking) = (extra_on(:second, surpluses), extra_on(:first, surpluses))
+  prove if before.records is :probably(_) and is_permutation(z + extra, y + lacking) {
+    every at in 0..bucket_count { not after.contents.lists(at) }
+  } by {
+    prove every at in 0..bucket_count { not after.contents.lists(at) } by {
+      streams.repair_keeps_contents(stream_of(a.history), z, extra, y + lacking, at, bucket_count)
+    }
+  }
+
+  prove if after.contents is :differs(buckets) { after.contents.lists(buckets[0]) }
+  (before, after)
 }

@@ -34,3 +34,8 @@ pub inline fn bucket_of(key: u64, bucket_count: BucketCount) -> Size {
 
   Size(scrambled(key).mul_high(u64(bucket_count)))
 }
+
+// Whether two records are different, and in order of key and then hash.
+pub spec fn is_before(a: Record, b: Record) -> Bool {
+  a.key < b.key or (a.key == b.key and a.hash < b.hash)
+}

@@ -117,6 +117,12 @@ pub fn Sketch.differences(self, other: Sketch) -> List<Entry>? {
     every entry in entries { entry.is_difference() }
   }
 
+  claim if result is some(entries) {
+    every at in 1..entries.size {
+      records.is_before(entries[at - 1].record, entries[at].record)
+    }
+  }
+
   var cells = List.filled_by(@cells.size, at => @cells[at].minus(other.cells[at]))
   var unread: List<Size> = List.filled_by(cells.size, at => Size(at)), found = List<Entry>()
 

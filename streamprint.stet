@@ -9,14 +9,14 @@ pub module
 must not panic
 must terminate
 
-part comparison, encoding, naming, proofs/buckets, proofs/comparison
+part comparison, encoding, naming, proofs/buckets, proofs/comparison, proofs/naming
 
 import ./key_table { KeyTable }
 import ./polynomial { Count, Polynomial }
 import ./record as records
 import ./residue { Residue, modulus }
 import ./sketch as sketches { Entry, Sketch }
-import ./streams { contents_value, in_bucket, is_interleaving, is_order_of }
+import ./streams { bucket_for, contents_value, in_bucket, is_interleaving, is_order_of }
 
 pub type Record = records.Record
 pub type BucketCount = records.BucketCount

@@ -2,7 +2,7 @@
 
 part of streamprint
 
-import ../streams { bucket_for, weight_of }
+import ../streams { weight_of }
 
 spec fn Bucket.is_extension(self, before: Bucket, weight: Int) -> Bool {
   @contents == (before.contents + weight) % modulus and @order.is_extension(before.order, weight)

@@ -139,3 +139,20 @@ proof fn key_of_one_part(parts: [List<Record>], key: u64, owner: Int, own: [Reco
 
   if parts.size > 0 { key_of_one_part(parts[..parts.size - 1], key, owner, own) }
 }
+
+// Adding the same records to two streams doesn't hide a difference in their contents.
+pub proof fn repair_keeps_contents(
+  a: [Record],
+  b: [Record],
+  added: [Record],
+  both: [Record],
+  bucket: Int,
+  count: BucketCount,
+) {
+  require is_permutation(b + added, both)
+  require not contents_differ(in_bucket(a + added, bucket, count), in_bucket(both, bucket, count))
+  claim not contents_differ(in_bucket(a, bucket, count), in_bucket(b, bucket, count))
+
+  reordering_keeps_bucket(b + added, both, bucket, count)
+  reordering_keeps_contents(in_bucket(b + added, bucket, count), in_bucket(both, bucket, count))
+}
