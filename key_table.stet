@@ -3,7 +3,7 @@
 // This is a hash table with linear probing. It's used in place of a Map because a key's slot can be
 // fetched ahead of time, which is about three times as fast once the table outgrows the cache.
 
-part proofs/key_table, proofs/key_order
+part proofs/key_table, proofs/key_order, proofs/key_sketch
 
 import splitmix
 import ./polynomial { Polynomial }
@@ -217,10 +217,20 @@ pub fn KeyTable.bucket_sums(self, bucket_count: BucketCount) -> List<Residue> {
 pub fn KeyTable.sketch(self, allowance: Allowance) -> Sketch {
   require allowance >= 1
   claim result.allowance == allowance
+  claim every stream: Stream {
+    if are_keys_of(@slots, stream.records) { is_key_sketch_of(result, stream.records) }
+  } by {
+    sketch_of_keys(result, Slots { slots: @slots }, stream.records)
+  }
 
   var sketch = Sketch.new(allowance)
-  for slot in @slots {
-    if not slot.is_vacant() { sketch.add(slot.as_entry()) }
+  for done, slot in @slots {
+    invariant sketch.allowance == allowance and sketch.holds(key_entries(@slots[..done]))
+
+    if slot.is_vacant() { continue }
+    spec before = sketch
+    sketch.add(slot.as_entry())
+    proof sketches.entries_of_extended(before, sketch, key_entries(@slots[..done]), slot.as_entry())
   }
 
   sketch
@@ -284,6 +294,13 @@ fn doubled(slots: [Slot]) -> List<Slot> {
 // Whether these slots have the fingerprint of each key of that stream.
 pub spec fn are_keys_of(slots: [Slot], stream: [Record]) -> Bool {
   every key: u64 { is_order_of(lookup(slots, key), of_key(stream, key)) }
+}
+
+// Whether this sketch has an entry for each key of that stream, made from the key's fingerprint.
+pub spec fn is_key_sketch_of(sketch: Sketch, stream: [Record]) -> Bool {
+  opaque
+
+  any table: Slots { table.are_behind(sketch, stream) }
 }
 
 pub spec fn record_count(slots: [Slot]) -> Int { slots.sum(slot => slot.order.count) }

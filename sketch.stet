@@ -6,6 +6,8 @@
 //
 // Sketches are saved, so nothing that decides what their cells hold may change.
 
+part proofs/sketch
+
 import bytes { Bytes }
 import ./record as records { Record }
 
@@ -78,7 +80,7 @@ pub Sketch is Bytes
 
 pub fn Sketch.new(allowance: Allowance) -> Sketch {
   require allowance >= 1
-  claim result.allowance == allowance
+  claim result.allowance == allowance and result.holds([])
 
   Sketch { allowance, cells: List.filled(row_count * row_size(allowance), Cell {}) }
 }
@@ -87,10 +89,13 @@ pub fn Sketch.new(allowance: Allowance) -> Sketch {
 inline fn places(record: Record, cell_count: Size) -> [Size; row_count] {
   proved require cell_count >= row_count
   claim every at in result { at < cell_count }
+  claim result[0] < result[1] < result[2] < result[3]
 
   width = u64(cell_count / row_count)
   var found: [Size; row_count] = [0; row_count], fraction = records.signature(record)
   for row in 0..row_count {
+    invariant every done in 0..row { done * width <= found[done] < (done + 1) * width }
+
     found[row] = row * Size(width) + Size(fraction.mul_high(width))
     fraction = fraction *% width
   }
@@ -99,12 +104,27 @@ inline fn places(record: Record, cell_count: Size) -> [Size; row_count] {
 }
 
 pub inline fn Sketch.add(edit self, entry: Entry) {
+  claim @is_extension(old self, entry)
+
   cell = Cell.of(entry)
-  for at in places(entry.record, @cells.size) { @cells[at] = @cells[at].plus(cell) }
+  chosen = places(entry.record, @cells.size)
+  for row, at in chosen {
+    invariant every other in 0..@cells.size {
+      @cells[other]
+        == if any done in 0..row { chosen[done] == other } {
+          (old @cells)[other].plus(cell)
+        } else {
+          (old @cells)[other]
+        }
+    }
+
+    @cells[at] = @cells[at].plus(cell)
+  }
 }
 
 pub fn Sketch.join(edit self, other: Sketch) {
   require @allowance == other.allowance
+  claim @is_join(old self, other)
 
   for at, cell in other.cells { @cells[at] = @cells[at].plus(cell) }
 }
@@ -154,3 +174,31 @@ fn repeats_a_record(sorted: [Entry]) -> Bool {
 // The claims above are written in terms of these definitions, which are never compiled.
 
 pub spec fn Entry.is_difference(self) -> Bool { @copies != 0 and @copies != Int.min_value() }
+
+// Whether each cell has the sums of those of these entries that belong in it.
+pub spec fn Sketch.holds(self, entries: [Entry]) -> Bool {
+  opaque
+
+  every at in 0..@cells.size { @cells[at] == total(entries, at, @cells.size) }
+}
+
+pub spec fn Sketch.holds_records(self, stream: [Record]) -> Bool {
+  opaque
+
+  @holds(stream.map(record => Entry { record, copies: 1 }))
+}
+
+pub spec fn Sketch.is_extension(self, before: Sketch, entry: Entry) -> Bool {
+  @allowance == before.allowance
+    and @cells.size == before.cells.size
+    and every at in 0..@cells.size {
+      @cells[at] == before.cells[at].plus(share(entry, at, @cells.size))
+    }
+}
+
+pub spec fn Sketch.is_join(self, first: Sketch, second: Sketch) -> Bool {
+  @allowance == first.allowance
+    and @cells.size == first.cells.size
+    and @cells.size == second.cells.size
+    and every at in 0..@cells.size { @cells[at] == first.cells[at].plus(second.cells[at]) }
+}

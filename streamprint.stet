@@ -121,6 +121,10 @@ pub inline fn Tally.add(edit self, record: Record) {
     if (old @keys) is some(before) and @keys is some(after) {
       key_table.keys_of_extended(before.slots, after.slots, stream.records, record)
     }
+
+    if (old @sketch) is some(before) and @sketch is some(after) {
+      sketches.records_of_extended(before, after, stream.records, record)
+    }
   }
 
   weight = records.weight(record)
@@ -206,6 +210,10 @@ pub fn Tally.join(edit self, take next: Tally) fails JoinError {
     if (old @keys) is some(first) and later.keys is some(second) and @keys is some(both) {
       key_table.keys_of_joined(first.slots, second.slots, both.slots, a.records, b.records)
     }
+
+    if (old @sketch) is some(first) and later.sketch is some(second) and @sketch is some(both) {
+      sketches.records_of_joined(first, second, both, a.records, b.records)
+    }
   }
 }
 
@@ -262,13 +270,20 @@ pub type Stream = streams.Stream
 pub spec fn Tally.describes(self, stream: [Record]) -> Bool {
   is_order_of(@order, stream)
     and are_buckets_of(@buckets, stream)
-    and if @keys is some(keys) { key_table.are_keys_of(keys.slots, stream) }
+    and (if @keys is some(keys) { key_table.are_keys_of(keys.slots, stream) })
+    and if @sketch is some(sketch) { sketch.holds_records(stream) }
 }
 
 pub spec fn Summary.describes(self, stream: [Record]) -> Bool {
   is_order_of(@order, stream)
     and are_buckets_of(@buckets, stream)
-    and if @key_order is some(sums) { streams.are_key_orders_of(sums, stream) }
+    and (if @key_order is some(sums) { streams.are_key_orders_of(sums, stream) })
+    and if @sketches is some(kept) { kept.describe(stream) }
+}
+
+spec fn Sketches.describe(self, stream: [Record]) -> Bool {
+  @records.holds_records(stream)
+    and if @keys is some(sketch) { key_table.is_key_sketch_of(sketch, stream) }
 }
 
 spec fn are_buckets_of(buckets: [Bucket], stream: [Record]) -> Bool {
