@@ -144,7 +144,17 @@ pub fn compare_sides(a: Side, b: Side, bucket_count: BucketCount) -> Comparison 
   claim if succeeds { result.has_findings_behind_names(bucket_count) }
   claim if succeeds { result.accounts_for_contents(x, y, bucket_count) }
 
-  streamprint.compare(summary_of(a, bucket_count), summary_of(b, bucket_count))
+  // Where nothing differs, a list that's kept is named and empty.
+  claim if succeeds and is_permutation(x, y) { result.records is :not_kept | :probably([]) }
+  claim if succeeds and is_interleaving(x, y) { result.keys is :not_kept | :probably([]) }
+
+  (first, second) = (summary_of(a, bucket_count), summary_of(b, bucket_count))
+  proof if a.allowance == b.allowance {
+    streamprint.streams_decide_fingerprints(first, second, x, y)
+  }
+
+  proof streamprint.same_fingerprints_name_nothing(first, second)
+  streamprint.compare(first, second)
 }
 
 // If the second side is put right just as a list of records says, its contents then match.
@@ -177,4 +187,40 @@ pub fn compare_after_repair(
 
   prove if after.contents is :differs(buckets) { after.contents.lists(buckets[0]) }
   (before, after)
+}
+
+// Compares a with b, and then c with d, which may have been cut, joined and sent in other ways.
+pub fn compare_twice(
+  a: Side,
+  b: Side,
+  c: Side,
+  d: Side,
+  bucket_count: BucketCount,
+) -> (Comparison, Comparison) {
+  spec w = stream_of(a.history)
+  spec x = stream_of(b.history)
+  spec y = stream_of(c.history)
+  spec z = stream_of(d.history)
+
+  require a.allowance == c.allowance, b.allowance == d.allowance
+
+  // Reordering never changes the records list, and interleaving keys never changes the keys list.
+  claim if succeeds and is_permutation(w, y) and is_permutation(x, z) {
+    result.0.records == result.1.records
+  }
+
+  claim if succeeds
+      and is_interleaving(w, y)
+      and is_interleaving(x, z)
+      and a.tracks_key_order == c.tracks_key_order
+      and b.tracks_key_order == d.tracks_key_order {
+    result.0.keys == result.1.keys
+  }
+
+  (first, second) = (summary_of(a, bucket_count), summary_of(b, bucket_count))
+  (third, fourth) = (summary_of(c, bucket_count), summary_of(d, bucket_count))
+  proof streamprint.streams_decide_fingerprints(first, third, w, y)
+  proof streamprint.streams_decide_fingerprints(second, fourth, x, z)
+  proof streamprint.fingerprints_decide_lists(first, second, third, fourth)
+  (streamprint.compare(first, second), streamprint.compare(third, fourth))
 }

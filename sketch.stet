@@ -143,6 +143,8 @@ pub fn Sketch.differences(self, other: Sketch) -> List<Entry>? {
     }
   }
 
+  claim if identical(self, other) { result is some([]) }
+
   var cells = List.filled_by(@cells.size, at => @cells[at].minus(other.cells[at]))
   var unread: List<Size> = List.filled_by(cells.size, at => Size(at)), found = List<Entry>()
 
@@ -151,6 +153,9 @@ pub fn Sketch.differences(self, other: Sketch) -> List<Entry>? {
   while found.size < cells.size and unread.pop() is some(next) {
     decreases (cells.size - found.size, unread.size)
     invariant every entry in found { entry.is_difference() }
+    invariant if identical(self, other) {
+      found.is_empty() and every cell in cells { cell == Cell {} }
+    }
 
     entry = cells[next].only_entry() else continue
     cell = cells[next]

@@ -9,7 +9,13 @@ pub module
 must not panic
 must terminate
 
-part comparison, encoding, naming, proofs/buckets, proofs/comparison, proofs/naming
+part comparison
+part encoding
+part naming
+part proofs/buckets
+part proofs/comparison
+part proofs/naming
+part proofs/same_lists
 
 import ./key_table { KeyTable }
 import ./polynomial { Count, Polynomial }
