@@ -219,8 +219,6 @@ pub fn KeyTable.sketch(self, allowance: Allowance) -> Sketch {
   claim result.allowance == allowance
   claim every stream: Stream {
     if are_keys_of(@slots, stream.records) { is_key_sketch_of(result, stream.records) }
-  } by {
-    sketch_of_keys(result, Slots { slots: @slots }, stream.records)
   }
 
   var sketch = Sketch.new(allowance)

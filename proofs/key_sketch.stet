@@ -14,20 +14,12 @@ spec fn occupied(slots: [Slot]) -> [Slot] { slots.filter(slot => not slot.is_vac
 
 spec fn key_entries(slots: [Slot]) -> [Entry] { occupied(slots).map(slot => slot.as_entry()) }
 
-proof fn sketch_of_keys(sketch: Sketch, table: Slots, stream: [Record]) {
-  require table.are_behind(sketch, stream)
-  claim is_key_sketch_of(sketch, stream)
-}
-
 proof fn copies_of_slot(slots: [Slot], slot: Slot) {
   require has_distinct_keys(slots)
   claim occupied(slots).count_of(slot)
     == if not slot.is_vacant() and lookup(slots, slot.key) == slot.order { 1 } else { 0 }
 
-  if slots.size > 0 {
-    copies_of_slot(slots[..slots.size - 1], slot)
-    lookup_in_prefix(slots, slots.size - 1)
-  }
+  if slots.size > 0 { copies_of_slot(slots[..slots.size - 1], slot) }
 }
 
 proof fn same_keys_give_same_entries(a: [Slot], b: [Slot]) {
@@ -37,8 +29,8 @@ proof fn same_keys_give_same_entries(a: [Slot], b: [Slot]) {
   prove every slot in occupied(a) + occupied(b) {
     occupied(a).count_of(slot) == occupied(b).count_of(slot)
   } by {
-    copies_of_slot(a, slot)
-    copies_of_slot(b, slot)
+    copies_of_slot(a, slot)  // The key decides how often a slot is in the first table,
+    copies_of_slot(b, slot)  // and in the second.
   }
 
   prove is_permutation(occupied(a), occupied(b))

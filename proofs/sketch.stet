@@ -22,15 +22,9 @@ spec fn total(entries: [Entry], at: Int, cell_count: Int) -> Cell {
 proof fn sums_can_be_regrouped(a: Cell, b: Cell, c: Cell) {
   claim a.plus(b).plus(c) == a.plus(b.plus(c)) and a.plus(b).plus(c) == a.plus(c).plus(b)
 
-  counts_can_be_regrouped(a.copies, b.copies, c.copies)
   wide_sums_can_be_regrouped(a.keys, b.keys, c.keys)
   wide_sums_can_be_regrouped(a.hashes, b.hashes, c.hashes)
   wide_sums_can_be_regrouped(a.signatures, b.signatures, c.signatures)
-}
-
-proof fn counts_can_be_regrouped(a: Int, b: Int, c: Int) {
-  require [a, b, c].all(n => Int.min_value() <= n <= Int.max_value())
-  claim (a +% b) +% c == a +% (b +% c) and (a +% b) +% c == (a +% c) +% b
 }
 
 proof fn wide_sums_can_be_regrouped(a: i128, b: i128, c: i128) {
@@ -62,8 +56,6 @@ proof fn total_without(entries: [Entry], position: Int, at: Int, count: Int) {
       share(entries[position], at, count),
       share(entries[last], at, count),
     )
-  } else {
-    prove entries.without(position) == entries[..last]
   }
 }
 
@@ -74,7 +66,6 @@ proof fn reordering_keeps_total(a: [Entry], b: [Entry], at: Int, count: Int) {
   decreases a.size
 
   if a.last() is some(last) {
-    prove b.count_of(last) > 0
     if b.find_where(entry => entry == last) is some(position) {
       total_without(b, position, at, count)
       reordering_keeps_total(a[..a.size - 1], b.without(position), at, count)
@@ -90,11 +81,6 @@ pub proof fn entries_of_extended(before: Sketch, after: Sketch, entries: [Entry]
 pub proof fn records_of_extended(before: Sketch, after: Sketch, stream: [Record], record: Record) {
   require before.holds_records(stream), after.is_extension(before, Entry { record, copies: 1 })
   claim after.holds_records(stream + [record])
-
-  entries_of_extended(before, after, stream.map(each => Entry { record: each, copies: 1 }), Entry {
-    record,
-    copies: 1,
-  })
 }
 
 pub proof fn records_of_joined(

@@ -153,6 +153,5 @@ pub proof fn repair_keeps_contents(
   require not contents_differ(in_bucket(a + added, bucket, count), in_bucket(both, bucket, count))
   claim not contents_differ(in_bucket(a, bucket, count), in_bucket(b, bucket, count))
 
-  reordering_keeps_bucket(b + added, both, bucket, count)
   reordering_keeps_contents(in_bucket(b + added, bucket, count), in_bucket(both, bucket, count))
 }
