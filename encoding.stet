@@ -87,7 +87,14 @@ fn body_of<First: Bytes<Anywhere>, Second: Bytes<Anywhere>>(
   claim is_body_of(result, first, second)
 
   var body = bytes.encode(first)
-  if second is some(value) { bytes.encode_to(value, edit body) }
+  if second is some(value) {
+    spec cut = body.size
+    bytes.encode_to(value, edit body)
+
+    // A user's project proves this again with a shorter search, so it's spelled out.
+    prove cut < body.size and bytes.spells(body[..cut], first) and bytes.spells(body[cut..], value)
+  }
+
   body
 }
 
