@@ -2,7 +2,8 @@
 
 Small checksums that tell whether two streams held the same records, in the same order, or in the
 same order within each key. Workers fingerprint their own chunks, and the results are joined without
-reading any record again. It catches accidents, and is no defense against deliberate forgery.
+reading any record again. Given an allowance, they also name the records and keys that differ. It
+catches accidents, and is no defense against deliberate forgery.
 
 ## Using it
 Add it to a Stet project with `stet add PATH/TO/streamprint local/streamprint`.
@@ -36,10 +37,10 @@ demo/main.stet is a longer example, which hashes real records and traces each ac
 
 | Call | What it does |
 |-|-|
-| `Tally.new(bucket_count, tracks_key_order)` | Starts a tally. By default it has 256 buckets, and tracks key order. |
+| `Tally.new(bucket_count, tracks_key_order, allowance)` | Starts a tally. By default it has 256 buckets, tracks key order, and has an allowance of 0. |
 | `add(record)`, `add_all(batch)` | Adds the next records. A batch is faster when there are many keys. |
 | `join(next)` | Adds the chunk that comes next. It fails if the two tallies have different settings. |
-| `summary()` | Returns the finished fingerprints, about 9 KB for 256 buckets. A summary can't be joined. |
+| `summary()` | Returns the finished fingerprints, about 9 KB for 256 buckets and no allowance. A summary can't be joined. |
 | `compare(a, b)` | Compares two summaries. It fails if they have different numbers of buckets. |
 | `bucket_of(key, bucket_count)` | Says which bucket a key is in, to find the records behind a difference. Give it the tally's number of buckets, or it assumes 256. |
 | `encode()`, `Tally.decode(bytes)`, `Summary.decode(bytes)` | Carries a tally or a summary to another process. Damaged bytes are refused. |
@@ -62,11 +63,96 @@ and ignore `order`.
 behave like random numbers, about one accident in 2^61 is missed. Two records with the same key hash
 and record hash count as the same, so use a good 64-bit hash, and the same one on both sides.
 
+## Naming what differs
+An allowance, from 0 to 100,000, says how many differences a comparison should be able to name. This
+is demo/lost_rows.stet, which gets from a failed comparison to the lost rows:
+
+```stet
+import local/streamprint { Record, Summary, Tally }
+import xxh
+
+data Row { id: u64, text: Text }
+
+fn record_of(row: Row) -> Record { Record { key: row.id, hash: xxh.xxh64(row.text) } }
+
+fn summarize(rows: [Row]) -> Summary {
+  var tally = Tally.new(allowance: 1000)  // Both sides need the same allowance.
+  tally.add_all(rows.map(record_of))
+  tally.summary()
+}
+
+fn main() {
+  source = List.filled_by(1000, n => Row { id: u64(n), text: "order {n}" })
+  copied = source.filter(row => row.id != 7 and row.id != 512)
+
+  comparison = streamprint.compare(summarize(source), summarize(copied))
+  Console.print("{comparison}")
+
+  match comparison.records {
+    :probably(surpluses) => {
+      lost = Set.of(surpluses.filter(one => one.side is :first).map(one => one.record))
+      for row in source {
+        if lost.has(record_of(row)) { Console.print("copy again: {row.text}") }
+      }
+    }
+    :gave_up | :not_kept => Console.print("check the buckets of the findings instead")
+  }
+}
+```
+```text
+contents differ in buckets 1, 39
+records, probably:
+  (7, 13545109062464778270): the first has 1 more
+  (512, 4095705820962756139): the first has 1 more
+keys, probably:
+  7
+  512
+copy again: order 7
+copy again: order 512
+```
+
+| List | What it names |
+|-|-|
+| `records` | Each record that one side holds more often: the `record`, the `side` that has more, and how many more `copies`. A changed record appears once for each side. They're sorted by key, then hash. |
+| `keys` | Each key whose own records differ, in contents or in order, ascending. These are the keys to copy again. |
+
+Each list, on its own, is in one of three states.
+
+| State | What it means |
+|-|-|
+| `:probably(list)` | The list is named. It's complete, and empty if nothing differs, unless fingerprints collide by chance. |
+| `:gave_up` | There were more entries than the allowance. Within it, a list gives up by chance about once in 130,000 comparisons, or less. The same difference would give up again, so try a larger allowance. |
+| `:not_kept` | The allowances are 0 or unequal, or, for `keys`, a side didn't track key order. |
+
+The three findings are the same with any allowance, so you still have their buckets if a list gives
+up. Bytes that were saved before there were allowances open with an allowance of 0.
+
+**Choosing an allowance.** Count the worst accident that you'd want to mend row by row: 1 for each
+record that's lost or repeated, however many times, and 2 for each that's changed. Keys are counted
+apart, at 1 each. The stream's length and the number of buckets don't matter. Every worker on both
+sides needs the same allowance, and raising it means reading both streams again, so be generous.
+1,000 suits most jobs.
+
+test/costs.stet measured these, with 256 buckets and 1,000 keys, on a 4-core Xeon. Adding is compared
+with the same tally without an allowance.
+
+| Allowance | Summary's bytes | Extra memory in a tally | Adding | Adding, key order not tracked | Comparing |
+|-|-|-|-|-|-|
+| 10 | 30 KB | 11 KB | 2.4 times | 3.1 times | 0.1 ms |
+| 100 | 73 KB | 36 KB | 2.5 times | 3.2 times | 0.1 ms |
+| 1,000 | 203 KB | 113 KB | 2.5 to 2.9 times | 2.8 to 3.9 times | 0.7 ms |
+| 10,000 | 1.5 MB | 0.9 MB | 2.9 times | 4.1 times | 7 ms |
+| 100,000 | 14 MB | 9 MB | 8 times | 12 times | 130 ms |
+
+The bytes are for a huge stream. The settings fix how many numbers a summary has, but small numbers
+are saved in fewer bytes. Every join reads the extra memory, so use long chunks with a large allowance.
+A billion records took 48 s in one pass with an allowance of 1,000, and 22 s without.
+
 ## Memory and speed
 Tracking key order takes 48 to 96 bytes for each distinct key, and half as much again while the table
 grows. **If nearly every record has a key of its own, use `Tally.new(tracks_key_order: false)`,** which
-takes 6 KB however long the stream is. `order` still names each bucket whose own records changed
-places, but can't say whether they had the same key.
+takes 6 KB, plus its allowance's memory, however long the stream is. `order` still names each bucket
+whose own records changed places, but can't say whether they had the same key.
 
 A join only reads the keys of whichever side has fewer, so neighboring chunks can be joined in any
 grouping, even from last to first. But `join(next)` copies `next` if you use it again afterward.
@@ -85,8 +171,8 @@ slow/billion.stet generates a billion records, and finds the two that were swapp
 
 ## What's proved
 These hold for every stream of up to 2^63 - 1 records, and for every way to build its summary: any mix
-of `add`, `add_all` and `join`, grouped in any way, with or without key order on either side, and with
-tallies or summaries sent as bytes at any point. proved.stet states them together.
+of `add`, `add_all` and `join`, grouped in any way, with any allowance and with or without key order on
+either side, and with tallies or summaries sent as bytes at any point. proved.stet states them together.
 
 No false alarms:
 - Equal streams match, wherever they were cut into chunks.
@@ -105,6 +191,17 @@ No silence, unless fingerprints collide:
   collide, a change of contents is reported as a change of order.
 - Buckets are listed once each, in ascending order. Only `order` can differ without listing any.
 
+Of the two lists:
+- Cutting, joining and trips through bytes never change either, or whether it gives up. Nor does
+  reordering change `records`, or interleaving different keys change `keys`.
+- A list is kept just when the settings allow it. If nothing differs, it's then named and empty.
+- A named list has its entries once each, in ascending order.
+- If the second side is put right just as a named `records` says, `contents` then matches.
+- `contents` lists each named record's bucket, and `key_order` lists just the named keys' buckets.
+
+Those last two are checked on every call: a list that fails them gives up. That real differences do
+get named, and rightly, is only tested.
+
 And of each call:
 - `decode` accepts what `encode` wrote, and gives back the same fingerprints. It refuses bytes that
   don't end with their checksum.
@@ -113,24 +210,34 @@ And of each call:
 - Every call ends without a panic, whatever bytes it's given, apart from running out of memory and
   the checks under "What's checked at run time". How soon it ends isn't proved.
 
-The proofs end at the findings of `compare`. They take as given how a record is mixed down to a number
-and a bucket, and what Stet's `bytes` and `xxh` libraries claim of themselves.
+The proofs end at the findings and lists of `compare`. They take as given how a record is mixed down
+to a number, a bucket and the cells that name it, and what Stet's `bytes` and `xxh` libraries claim of
+themselves.
 
 ## What's only tested
 - That other accidents are noticed, such as several changes or a distant move, and that each bucket
   whose own records differ is named. No checksum can promise that for every input. It's tested
   against a model that keeps both streams.
+- That a named list has exactly the records or keys that differ, against the same model, and that an
+  allowance leaves the findings as they were.
+- That a list within its allowance gives up at most once in 10,000 comparisons. In a long run of
+  test/give_up_rate.stet, one list or the other gave up in 185 of 25 million. That was mostly at
+  allowances up to 100, with 80,000 comparisons at 1,600 and only 200 at 100,000. sketch.stet has the
+  reasoning.
+- That with 256 buckets and an allowance of 1,000, a summary is under 400 KB and adding takes at most
+  five times as long, and that comparing takes under a second at any allowance.
 - That the mixing spreads records and keys well, and never changes, so that bytes saved by the first
-  version still match.
+  version still match, and that with no allowance the same bytes are still written.
 - That damage to bytes spoils their checksum, and that a tally isn't read as a summary or the reverse.
-- That a comparison's text agrees with its findings, and calls each match probable, and that a failure
-  gives the right reason.
+- That a comparison's text agrees with its findings and lists, and calls each match and named list
+  probable, and that a failure gives the right reason.
 - That a key takes 48 to 96 bytes, that ordinary keys don't pile up in their table, and that no
   grouping of joins is slow. The times above were only measured.
 - That `stet add` warns a user of no guard or loop. slow/added.sh checks that, and is run by hand.
 
 ## What's checked at run time
-A number of buckets has to be at least 1. Passing less panics, so check one that comes from a setting.
+A number of buckets has to be at least 1, and an allowance from 0 to 100,000. Passing anything else
+panics, so check one that comes from a setting, as with `Allowance.of(n)`.
 
 `add` and `add_all` require that the tally stays within 2^63 - 1 records, and panic otherwise. Only
 repeated joins can get that far. If you test `record_count()` first, your own code can
