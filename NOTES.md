@@ -1,10 +1,13 @@
 # Notes
 
 ## Open questions
-- **What should a list say when it sees a difference that its finding missed?** That takes a
-  collision, such as two records in one bucket that each side has 2^61 - 1 more copies of. An
-  allowance may not change the findings, and nothing may be named without them. So the list gives up,
-  even within its allowance, since calling it empty would hide a difference.
+- **Should a tally that passed its key limit join one with the same limit that hasn't?** It's meant to
+  behave like a tally that was started without key order, and that one is refused. But then whether
+  equal streams match would depend on where they were cut, against rules 1 and 14. So they join, and
+  the result doesn't track key order. Nor does it if the two only pass the limit between them.
+- **Does a tally that passed its key limit still have that limit?** It's taken to keep it, in its bytes
+  too, so a join with another limit, or with no limit, fails whatever the records were. It does join a
+  tally that was started without key order, which has no limit to compare.
 
 ## Rules that must always hold
 1. Equal streams match, wherever they were cut into chunks.
@@ -18,12 +21,13 @@
 7. The findings never contradict each other. A bucket that `contents` lists is listed by `key_order`
    too, and one that either lists is listed by `order`.
 8. No call hangs or panics, whatever bytes it's given, unless it adds a record to a full tally, or asks
-   for fewer than one bucket or an allowance outside 0 to 100,000. Keys that were chosen to collide
-   can make one slow.
-9. A tally or a summary that was sent as bytes has the same fingerprints when it arrives.
+   for fewer than one bucket, an allowance outside 0 to 100,000 or a key limit below 1. Keys that were
+   chosen to collide can make one slow.
+9. A tally or a summary that was sent as bytes has the same fingerprints when it arrives, and a tally
+   has the same key limit.
 10. Joining chunks never rereads the keys of the side that has more, so no grouping of joins is slow.
-11. An allowance never changes the three findings. With an allowance of 0, the bytes and the text are
-    those of the first version.
+11. An allowance never changes the three findings. With an allowance of 0 and no key limit, the bytes
+    and the text are those of the first version.
 12. A named list of records accounts for the whole difference: put right exactly what it names, and
     the contents match. Part of a list is never given.
 13. Nothing is named without a certain difference behind it: `contents` lists each named record's
@@ -32,7 +36,12 @@
     records list, and interleaving different keys never changes the keys list.
 15. A list with no more entries than the allowance gives up at most once in 10,000 comparisons,
     however many buckets there are, and however many copies of a record differ.
-16. A summary's size is set by its settings, and doesn't grow with the stream.
+16. A summary's size is set by its settings and by whether it tracks key order, and doesn't grow with
+    the stream.
+17. A key limit never changes the contents finding or the records list.
+18. Key order is checked for every key or for none, never for only some.
+19. A stream with no more distinct keys than its limit has the summary that it would have with no
+    limit. One with more has the summary of a tally that was started without key order.
 
 ## Other rules
 - The numbers drawn from a record, the modulus, the base and the cells that an allowance gets never
@@ -44,8 +53,12 @@
   order), and shows at most ten buckets. The findings list them all. Each list that has something to
   say follows on lines of its own, records first, with hashes in decimal.
 - If tallies differ in several settings, a join reports the buckets first, then key tracking, then
-  the allowances.
+  the allowances, then the key limits.
+- A join keeps the settings of the tally that's joined into.
+- A list that sees a difference that its finding missed gives up, even within its allowance. That
+  takes a collision.
 - Equal streams give equal bytes for their summaries, but not always for their tallies.
-- A version from before allowances refuses bytes that have one as unreadable.
+- A version from before allowances refuses bytes that have one as unreadable. So does one from before
+  key limits, for a tally that has a limit. A summary doesn't hold the limit.
 - A tally is full at 2^63 - 1 records, and only repeated joins can get that far. `add` and `add_all`
   require room for their records, and panic before adding any if there isn't.
