@@ -48,7 +48,7 @@ pub fn Tally.decode(encoded: [u8]) -> Tally fails Unreadable {
   if not buckets_add_up(saved.buckets, saved.order) { fail Unreadable {} }
 
   keys: KeyTable? = if saved.keys is some(slots) { table_of(slots, saved.order) } else { none }
-  Tally { order: saved.order, buckets: saved.buckets, keys, sketch }
+  Tally { order: saved.order, buckets: saved.buckets, keys, sketch, limit: none }
 }
 
 pub fn Summary.encode(self) -> List<u8> {

@@ -17,6 +17,15 @@ pub data Slot { key: u64 = 0, order: Polynomial = Polynomial {} }
 
 pub fn Slot.is_vacant(self) -> Bool { @order.count == 0 }
 
+// How many distinct keys a table may hold.
+pub type KeyLimit = Int where it >= 1
+
+pub data TooManyKeys {}
+
+pub inline fn is_within(key_count: Int, limit: KeyLimit?) -> Bool {
+  if limit is some(most) { key_count <= most } else { true }
+}
+
 pub type KeyTable { pub readonly slots: List<Slot>, pub readonly size: Size }
   claim is_sound(@slots) and @size == key_count(@slots) and 2 * @size <= @slots.size
 
@@ -82,17 +91,26 @@ pub fn KeyTable.get(self, key: u64) -> Polynomial {
   @slots[probe(@slots, key)].order
 }
 
-// Adds a key's next record.
-pub inline fn KeyTable.add(edit self, key: u64, weight: Residue) {
+// Adds a key's next record. A key that's one too many fails before the table can grow for it.
+pub inline fn KeyTable.add(edit self, key: u64, weight: Residue, limit: KeyLimit? = none)
+    fails TooManyKeys {
+  spec is_new_key = lookup(old @slots, key).count == 0
+
   proved require record_count(@slots) < Int.max_value()
-  claim record_count(@slots) == record_count(old @slots) + 1
-  claim lookup(@slots, key).is_extension(lookup(old @slots, key), weight)
+  claim fails == (is_new_key and not is_within(old @size + 1, limit))
+  claim if succeeds {
+    @size == old @size + (if is_new_key { 1 } else { 0 })
+      and record_count(@slots) == record_count(old @slots) + 1
+      and lookup(@slots, key).is_extension(lookup(old @slots, key), weight)
+  }
+
   claim every other: u64 {
     other == key or lookup(@slots, other) == lookup(old @slots, other)
   }
 
   at = probe(@slots, key)
   is_new = @slots[at].is_vacant()
+  if is_new and not is_within(@size + 1, limit) { fail TooManyKeys {} }
   store(edit @slots, at, Slot { key, order: @slots[at].order.extended(weight) })
   if is_new {
     reserve(edit @slots, @size + 1)
@@ -103,32 +121,47 @@ pub inline fn KeyTable.add(edit self, key: u64, weight: Residue) {
 // Adds the keys of the chunk that comes right after this one. The larger table is kept, and only
 // the smaller one is read, so a long run of chunks isn't read again each time that one goes before
 // it.
-pub fn KeyTable.join(edit self, take next: KeyTable) {
+//
+// If the two have too many keys between them, this fails without growing, and may be left holding
+// either one's keys.
+pub fn KeyTable.join(edit self, take next: KeyTable, limit: KeyLimit? = none) fails TooManyKeys {
   proved require record_count(@slots) + record_count(next.slots) <= Int.max_value()
-  claim record_count(@slots) == record_count(old @slots) + record_count(old next.slots)
-  claim is_join_of(@slots, old @slots, old next.slots)
+  claim if succeeds {
+    record_count(@slots) == record_count(old @slots) + record_count(old next.slots)
+      and is_join_of(@slots, old @slots, old next.slots)
+      and is_within(@size, limit)
+  }
 
   if next.size <= @size {
-    @merge(next.slots, :later)
+    @merge(next.slots, :later, limit)
   } else {
     earlier = replace(edit self, next)
-    @merge(earlier.slots, :earlier)
+    @merge(earlier.slots, :earlier, limit)
   }
 }
 
 // Whether another chunk comes right before a table's own, or right after it.
 type Position = earlier | later
 
-fn KeyTable.merge(edit self, chunk: [Slot], position: Position) {
+fn KeyTable.merge(edit self, chunk: [Slot], position: Position, limit: KeyLimit?)
+    fails TooManyKeys {
+  spec total = old @size + new_key_count(old @slots, chunk)
+
   proved require record_count(@slots) + record_count(chunk) <= Int.max_value()
-  claim record_count(@slots) == record_count(old @slots) + record_count(chunk)
-  claim if has_distinct_keys(chunk) { is_merge_of(@slots, old @slots, chunk, position) }
-  claim if has_distinct_keys(chunk) { @size == old @size + new_key_count(old @slots, chunk) }
+  claim succeeds == is_within(total, limit)
+  claim if succeeds {
+    record_count(@slots) == record_count(old @slots) + record_count(chunk)
+  }
+
+  claim if succeeds and has_distinct_keys(chunk) {
+    is_merge_of(@slots, old @slots, chunk, position) and @size == total
+  }
 
   // The table grows now, and never in the loop. The keys arrive in the order of their slots, so
   // they'd crowd one end of a table that only grew as they came.
   new_keys = chunk.count(slot => not slot.is_vacant() and @get(slot.key).count == 0)
   prove new_keys == new_key_count(old @slots, chunk)
+  if not is_within(@size + new_keys, limit) { fail TooManyKeys {} }
   reserve(edit @slots, @size + new_keys)
 
   for done, slot in chunk {
@@ -181,7 +214,7 @@ pub fn KeyTable.of_entries(entries: [Slot]) -> KeyTable? {
   claim if result is some(table) { record_count(table.slots) == record_count(entries) }
 
   var table = KeyTable.new()
-  table.merge(entries, :later)
+  table.merge(entries, :later, none) catch _ { return none }
   if table.size == entries.size { table } else { none }
 }
 

@@ -64,6 +64,16 @@ test "a join leaves the table as large as adding the keys would" {
   expect table.size == own + joined and table.slots.size == expected.slots.size
 }
 
+// With a limit that's a power of two, the next key is just the one that would double the table.
+test "a table doesn't grow for keys that are past its limit" {
+  var table = KeyTable.new(), chunk = KeyTable.new()
+  for n in 0..64 { table.add(u64(n), 7, 64) }
+  chunk.add(64, 7)
+  expect table.add(64, 7, 64) fails TooManyKeys {}
+  expect table.join(chunk, 64) fails TooManyKeys {}
+  expect table.slots.size == 128
+}
+
 // README.md promises 48 to 96 bytes for each key, and a slot takes 24.
 test "a table has from two to four slots for each key" {
   var table = KeyTable.new()

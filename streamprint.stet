@@ -27,6 +27,7 @@ import ./streams { bucket_for, contents_value, in_bucket, is_interleaving, is_or
 pub type Record = records.Record
 pub type BucketCount = records.BucketCount
 pub type Allowance = sketches.Allowance
+pub type KeyLimit = key_table.KeyLimit
 
 pub const default_bucket_count: BucketCount = 256
 
@@ -55,23 +56,35 @@ fn Bucket.joined(self, next: Bucket) -> Bucket {
 }
 
 // The running fingerprints of a stream, or of one chunk of it.
-pub type Tally { order: Polynomial, buckets: List<Bucket>, keys: KeyTable?, sketch: Sketch? }
-  where buckets.size >= 1
+pub type Tally {
+  order: Polynomial,
+  buckets: List<Bucket>,
+  keys: KeyTable?,
+  sketch: Sketch?,
+  // This stays when the keys are dropped, and is none if they were never tracked.
+  limit: KeyLimit?,
+} where buckets.size >= 1
   // No bucket or key can have more records than the total, so only the total can overflow.
   claim record_count_of(@buckets) == @order.count
   claim if @keys is some(keys) { key_table.record_count(keys.slots) == @order.count }
+  claim if @keys is some(keys) { key_table.is_within(keys.size, @limit) }
   claim every pub method {
     @bucket_count() == (old self).bucket_count()
-      and @tracks_key_order() == (old self).tracks_key_order()
       and @allowance() == (old self).allowance()
+      and @key_limit() == (old self).key_limit()
+      // Only a limit can end the tracking of key order, and nothing brings it back.
+      and (@tracks_key_order() == (old self).tracks_key_order()
+        or (@key_limit() is not none and not @tracks_key_order()))
   }
 
-// Why two tallies can't be joined. The allowances are the tally's own, and then the next one's.
+// Why two tallies can't be joined. Allowances and limits are the tally's own, and then the next
+// one's.
 pub type JoinError =
   | different_bucket_counts
   | different_key_tracking
   | too_many_records
   | different_allowances(Allowance, Allowance)
+  | different_key_limits(KeyLimit?, KeyLimit?)
 
 JoinError is Shown {
   fn text(self) -> Text {
@@ -80,8 +93,14 @@ JoinError is Shown {
       :different_key_tracking => "only one of the tallies tracks key order"
       :too_many_records => "the tallies have more than 2^63 - 1 records between them"
       :different_allowances(first, second) => "the tallies have allowances of {first} and {second}"
+      :different_key_limits(first, second) =>
+        "the first tally has {limit_text(first)}, and the second has {limit_text(second)}"
     }
   }
+}
+
+fn limit_text(limit: KeyLimit?) -> Text {
+  if limit is some(most) { "a key limit of {most}" } else { "no key limit" }
 }
 
 // Starts an empty tally. More buckets narrow a difference down further, and take 24 bytes each.
@@ -91,20 +110,26 @@ JoinError is Shown {
 //
 // The allowance is how many records, and how many keys, a comparison should be able to name. Both
 // sides need the same one.
+//
+// A tally that gets more distinct keys than its key limit stops tracking their order for good, and
+// frees that memory. One that doesn't track key order to begin with ignores the limit.
 pub fn Tally.new(
   bucket_count: BucketCount = default_bucket_count,
   tracks_key_order: Bool = true,
   allowance: Allowance = 0,
+  key_limit: KeyLimit? = none,
 ) -> Tally {
   claim result.describes([])
   claim result.bucket_count() == bucket_count and result.tracks_key_order() == tracks_key_order
   claim result.allowance() == allowance
+  claim result.key_limit() == if tracks_key_order { key_limit } else { none }
 
   Tally {
     order: Polynomial {},
     buckets: List.filled(bucket_count, Bucket {}),
     keys: if tracks_key_order { KeyTable.new() } else { none },
     sketch: if allowance > 0 { Sketch.new(allowance) } else { none },
+    limit: if tracks_key_order { key_limit } else { none },
   }
 }
 
@@ -112,9 +137,15 @@ pub fn Tally.record_count(self) -> Int { @order.count }
 
 pub fn Tally.bucket_count(self) -> BucketCount { @buckets.size }
 
+// Returns false once the tally has passed its key limit.
 pub fn Tally.tracks_key_order(self) -> Bool { @keys is not none }
 
 pub fn Tally.allowance(self) -> Allowance { @sketch?.allowance else 0 }
+
+// Returns the limit even once it's passed, but none for a tally that was started without key order.
+pub fn Tally.key_limit(self) -> KeyLimit? { @limit }
+
+fn Tally.started_with_key_order(self) -> Bool { @keys is not none or @limit is not none }
 
 // Adds the stream's next record. Only repeated joins can leave a tally too full for that.
 pub inline fn Tally.add(edit self, record: Record) {
@@ -137,7 +168,10 @@ pub inline fn Tally.add(edit self, record: Record) {
   at = records.bucket_of(record.key, @buckets.size)
   @order = @order.extended(weight)
   @buckets[at] = @buckets[at].extended(weight)
-  if edit @keys is some(keys) { keys.add(record.key, weight) }
+  if edit @keys is some(keys) {
+    keys.add(record.key, weight, @limit) catch _ { @keys = none }
+  }
+
   if edit @sketch is some(sketch) { sketch.add(Entry { record, copies: 1 }) }
 }
 
@@ -170,7 +204,8 @@ pub fn Tally.add_all(edit self, batch: [Record]) {
 }
 
 // Adds the chunk that comes right after this one, as if its records had been added one by one. A
-// join that fails changes nothing.
+// join that fails changes nothing. Key order is dropped if the two pass their key limit between
+// them, or either has already.
 //
 // It only reads the keys of whichever side has fewer, but `next` is copied if you use it afterward.
 pub fn Tally.join(edit self, take next: Tally) fails JoinError {
@@ -178,8 +213,12 @@ pub fn Tally.join(edit self, take next: Tally) fails JoinError {
 
   claim fails
     == (old @buckets.size != later.buckets.size
-      or (old @keys is none) != (later.keys is none)
+      or ((old self).tracks_key_order() and not later.started_with_key_order())
+      or (later.tracks_key_order() and not (old self).started_with_key_order())
       or (old self).allowance() != later.allowance()
+      or ((old self).started_with_key_order()
+        and later.started_with_key_order()
+        and old @limit != later.limit)
       or old @order.count + later.order.count > Int.max_value())
   claim if fails { identical(self, old self) }
   claim every a: Stream {
@@ -191,8 +230,16 @@ pub fn Tally.join(edit self, take next: Tally) fails JoinError {
   }
 
   if @buckets.size != next.buckets.size { fail :different_bucket_counts }
-  if (@keys is none) != (next.keys is none) { fail :different_key_tracking }
+
+  // A tally that has passed its limit still joins those that were started as it was, or else a join
+  // could fail just because of where the stream was cut.
+  started_alike = @started_with_key_order() == next.started_with_key_order()
+  if not started_alike and @tracks_key_order() != next.tracks_key_order() {
+    fail :different_key_tracking
+  }
+
   if @allowance() != next.allowance() { fail :different_allowances(@allowance(), next.allowance()) }
+  if started_alike and @limit != next.limit { fail :different_key_limits(@limit, next.limit) }
   if @order.count.checked_add(next.order.count) is none { fail :too_many_records }
 
   @order = @order.joined(next.order)
@@ -202,7 +249,11 @@ pub fn Tally.join(edit self, take next: Tally) fails JoinError {
   @buckets = List.filled_by(@buckets.size, at => @buckets[at].joined(next.buckets[at]))
   proof counts_of_joined(old @buckets, next.buckets, @buckets)
   if edit @sketch is some(sketch) and next.sketch is some(next_sketch) { sketch.join(next_sketch) }
-  if edit @keys is some(keys) and take next.keys is some(next_keys) { keys.join(next_keys) }
+  if edit @keys is some(keys) and take next.keys is some(next_keys) {
+    keys.join(next_keys, @limit) catch _ { @keys = none }
+  } else {
+    @keys = none
+  }
 
   prove every a: Stream {
     every b: Stream {
@@ -227,7 +278,7 @@ pub fn Tally.join(edit self, take next: Tally) fails JoinError {
 data Sketches is Bytes { records: Sketch, keys: Sketch? }
   where if keys is some(sketch) { sketch.allowance == records.allowance }
 
-// A stream's finished fingerprints. Its size depends only on the tally's settings.
+// A stream's finished fingerprints. Its size doesn't grow with the stream.
 pub type Summary {
   order: Polynomial,
   buckets: List<Bucket>,

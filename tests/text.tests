@@ -100,6 +100,10 @@ test "each refusal says why" {
   expect "{JoinError.too_many_records}"
     == "the tallies have more than 2^63 - 1 records between them"
   expect "{JoinError.different_allowances(10, 20)}" == "the tallies have allowances of 10 and 20"
+  expect "{JoinError.different_key_limits(5, 6)}"
+    == "the first tally has a key limit of 5, and the second has a key limit of 6"
+  expect "{JoinError.different_key_limits(5, none)}"
+    == "the first tally has a key limit of 5, and the second has no key limit"
   expect "{DifferentBucketCounts { first: 4, second: 8 }}"
     == "one summary has 4 buckets and the other has 8"
   expect "{Unreadable {}}" == "the fingerprint's bytes are damaged, or are of another kind"
