@@ -3,8 +3,9 @@
 // The bytes end with a checksum. Without one, a bit that flipped on the way would be reported as a
 // difference between the streams.
 //
-// Any sketches go between the other fingerprints and the checksum. As fields of the saved types,
-// they'd change the bytes even where there's no allowance.
+// Any sketches go between the other fingerprints and the checksum, and a tally's key limit goes
+// first. As fields of the saved types, they'd change the bytes even where there's no allowance or
+// limit.
 
 part of streamprint
 
@@ -34,7 +35,7 @@ pub fn Tally.encode(self) -> List<u8> {
   claim @is_encoded_as(result)
 
   saved = SavedTally { order: @order, buckets: @buckets, keys: @keys.map(table => table.entries()) }
-  with_checksum(body_of(saved, @sketch), tally_seed)
+  with_checksum(with_limit(body_of(saved, @sketch), @limit), tally_seed)
 }
 
 pub fn Tally.decode(encoded: [u8]) -> Tally fails Unreadable {
@@ -44,11 +45,13 @@ pub fn Tally.decode(encoded: [u8]) -> Tally fails Unreadable {
 
   claim if succeeds { has_checksum(encoded, tally_seed) }
 
-  (saved, sketch) = parts_of<SavedTally, Sketch>(checked(encoded, tally_seed))
+  (limit, body) = split_limit(checked(encoded, tally_seed))
+  (saved, sketch) = parts_of<SavedTally, Sketch>(body)
   if not buckets_add_up(saved.buckets, saved.order) { fail Unreadable {} }
 
   keys: KeyTable? = if saved.keys is some(slots) { table_of(slots, saved.order) } else { none }
-  Tally { order: saved.order, buckets: saved.buckets, keys, sketch, limit: none }
+  if keys is some(table) and not key_table.is_within(table.size, limit) { fail Unreadable {} }
+  Tally { order: saved.order, buckets: saved.buckets, keys, sketch, limit }
 }
 
 pub fn Summary.encode(self) -> List<u8> {
@@ -114,6 +117,22 @@ fn parts_of<First: Bytes<Anywhere>, Second: Bytes<Anywhere>>(body: [u8]) -> (Fir
   (first, second)
 }
 
+fn with_limit(take body: List<u8>, limit: KeyLimit?) -> List<u8> {
+  if limit is some(most) { bytes.encode(most) + body } else { body }
+}
+
+// In Stet's format, a number's first byte is below this, and a record's isn't.
+const first_record_byte: u8 = 128
+
+// Returns a tally's key limit, if it has one, and the bytes after it.
+fn split_limit(body: [u8]) -> (KeyLimit?, [u8]) fails Unreadable {
+  if body.is_empty() or body[0] >= first_record_byte { return (none, body) }
+
+  var at = 0
+  limit = bytes.try_decode_at<KeyLimit>(body, edit at) else fail Unreadable {}
+  (limit, body[at..])
+}
+
 fn with_checksum(take body: List<u8>, seed: u64) -> List<u8> {
   claim has_checksum(result, seed) and result[..result.size - 8] == old body
 
@@ -149,7 +168,10 @@ fn table_of(slots: [Slot], whole: Polynomial) -> KeyTable fails Unreadable {
 // Whether these are bytes that `encode` could return for this tally.
 pub spec fn Tally.is_encoded_as(self, encoded: [u8]) -> Bool {
   has_checksum(encoded, tally_seed) and any saved: SavedTally {
-    is_body_of(encoded[..encoded.size - 8], saved, @sketch) and saved.is_from(self)
+    saved.is_from(self) and any cut in 0..encoded.size - 8 {
+      is_limit_of(encoded[..cut], @limit)
+        and is_body_of(encoded[cut..encoded.size - 8], saved, @sketch)
+    }
   }
 }
 
@@ -164,10 +186,15 @@ pub spec fn Tally.has_fingerprints_of(self, other: Tally) -> Bool {
   @order == other.order
     and @buckets == other.buckets
     and @sketch == other.sketch
+    and @limit == other.limit
     and (@keys is none) == (other.keys is none)
     and if @keys is some(keys) and other.keys is some(other_keys) {
       key_table.has_same_orders(keys.slots, other_keys.slots)
     }
+}
+
+spec fn is_limit_of(start: [u8], limit: KeyLimit?) -> Bool {
+  if limit is some(most) { bytes.spells(start, most) } else { start.is_empty() }
 }
 
 spec fn is_body_of<First: Bytes<Anywhere>, Second: Bytes<Anywhere>>(

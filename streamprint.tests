@@ -148,6 +148,19 @@ test "a sketch that doesn't fit its allowance is refused" {
   expect decode_sketched_tally(each(-1, 0, 2, 100_001), each(0, 64)) fails Unreadable {}
 }
 
+fn decode_limited_tally(key_limits: [Int]) -> Tally {
+  two_keys = tally_of([Record { key: 1, hash: 0 }, Record { key: 2, hash: 0 }]).encode()
+  start = key_limits.flat_map(limit => bytes.encode(limit))
+  Tally.decode(with_checksum(start + checked(two_keys, tally_seed), tally_seed))
+}
+
+test "a key limit that's below 1, below the tally's keys, repeated or alone is refused" {
+  expect decode_limited_tally([2]).key_limit() == 2
+  expect decode_limited_tally([each(-1, 0, 1)]) fails Unreadable {}
+  expect decode_limited_tally([2, 2]) fails Unreadable {}
+  expect Tally.decode(with_checksum(bytes.encode(2), tally_seed)) fails Unreadable {}
+}
+
 // These numbers were worked out from the formulas, with big integers in another language. If this
 // test has to change, summaries that were saved earlier will show differences that aren't real.
 test "the fingerprints never change" {

@@ -1,7 +1,12 @@
-import streamprint { Allowance, Comparison, Record, Summary, Surplus, Tally, Unreadable }
+import streamprint { Allowance, Comparison, KeyLimit, Record, Summary, Surplus, Tally, Unreadable }
 
-fn tally_of(stream: [Record], tracks_key_order: Bool = true, allowance: Allowance = 0) -> Tally {
-  var tally = Tally.new(2, tracks_key_order, allowance)
+fn tally_of(
+  stream: [Record],
+  tracks_key_order: Bool = true,
+  allowance: Allowance = 0,
+  key_limit: KeyLimit? = none,
+) -> Tally {
+  var tally = Tally.new(2, tracks_key_order, allowance, key_limit)
   tally.add_all(stream)
   tally
 }
@@ -58,7 +63,7 @@ fn damaged_copies(encoded: [u8]) -> List<List<u8>> {
 }
 
 test "damage on the way is refused, and not reported as a difference" {
-  tally = tally_of(sample(), allowance: each(0, 1))
+  tally = tally_of(sample(), allowance: each(0, 1), key_limit: each(none, some(3)))
   for encoded in damaged_copies(tally.encode()) { expect Tally.decode(encoded) fails Unreadable {} }
   for encoded in damaged_copies(tally.summary().encode()) {
     expect Summary.decode(encoded) fails Unreadable {}
@@ -66,7 +71,7 @@ test "damage on the way is refused, and not reported as a difference" {
 }
 
 test "a tally isn't read as a summary, or a summary as a tally" {
-  tally = tally_of(sample(), each(false, true), each(0, 1))
+  tally = tally_of(sample(), each(false, true), each(0, 1), each(none, some(3)))
   expect Summary.decode(tally.encode()) fails Unreadable {}
   expect Tally.decode(tally.summary().encode()) fails Unreadable {}
 }
@@ -101,4 +106,24 @@ test "what the first version with allowances saved still names a lost record" {
   comparison = streamprint.compare(saved, tally_of(sample()[1..], allowance: 1).summary())
   expect comparison.records == :probably([Surplus { record: sample()[0], side: :first, copies: 1 }])
   expect comparison.keys == :probably([0])
+}
+
+test "without a key limit, the bytes are those of the version before limits" {
+  expect tally_of(sample(), allowance: 1).encode() == sketched_tally
+  expect tally_of(sample(), allowance: 1).summary().encode() == sketched_summary
+  expect Tally.decode(each(first_tally, sketched_tally)).key_limit() is none
+}
+
+test "a key limit is saved as a number, ahead of the bytes that there would be without it" {
+  allowance = each(0, 1)
+  plain = tally_of(sample(), allowance: allowance).encode()
+  limited = tally_of(sample(), allowance: allowance, key_limit: 300).encode()
+  expect limited[..limited.size - 8] == concat([[u8(25), 44, 1], plain[..plain.size - 8]])
+}
+
+test "any key limit arrives as it was sent" (key_limit: KeyLimit?) {
+  sent =
+    tally_of(sample(), allowance: each(0, 1), key_limit: each(key_limit, some(Int.max_value())))
+  received = Tally.decode(sent.encode())
+  expect received.key_limit() == sent.key_limit() and received.summary() == sent.summary()
 }

@@ -75,6 +75,18 @@ test "a lost record is named when only one side has passed its limit" {
   expect comparison.keys == :not_kept
 }
 
+test "a tally that's sent as bytes keeps its limit" {
+  var tally = Tally.decode(tally_of([(1, 10), (2, 20)], 2).encode())
+  expect tally.tracks_key_order()
+  tally.add(Record { key: 2, hash: 21 })
+  expect tally.tracks_key_order()
+  tally.add(Record { key: 3, hash: 30 })
+  expect not tally.tracks_key_order()
+
+  received = Tally.decode(tally.encode())
+  expect not received.tracks_key_order() and received.key_limit() == 2
+}
+
 test "a tally that's started without key order ignores its limit" {
   var tally = tally_of(ordered, 2, tracks_key_order: false)
   expect tally.key_limit() is none and tally.encode() == untracked(ordered).encode()
