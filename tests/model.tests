@@ -1,7 +1,7 @@
 // Checks comparisons against a model that keeps both streams whole. All that the model takes from
 // the package is which bucket a key is in.
 
-import streamprint { Allowance, Comparison, Finding, Record, Summary, Surplus, Tally }
+import streamprint { Allowance, Comparison, Finding, KeyLimit, Record, Summary, Surplus, Tally }
 
 fn sorted(stream: [Record]) -> List<Record> {
   stream.sorted_by(record => (record.key, record.hash))
@@ -150,6 +150,55 @@ test "with an allowance, the findings are the same and the lists are the model's
       records: :probably(expected_records(source, copied)),
       keys: :probably(expected_keys(source, copied)),
     }
+}
+
+fn is_within_limit(stream: [Record], key_limit: KeyLimit?) -> Bool {
+  limit = key_limit else return true
+  Set.of(stream.map(record => record.key)).size <= limit
+}
+
+// Sends every chunk as bytes, and joins the chunks from the last to the first or the other way.
+fn limited_tally(stream: [Record], key_limit: KeyLimit?, chunk_size: Int, backward: Bool) -> Tally {
+  chunks = stream.chunks(chunk_size).map(chunk => copy chunk)
+  var whole = Tally.new(3, true, ample, key_limit)
+  for chunk in if backward { chunks.reversed() } else { chunks } {
+    var tally = Tally.new(3, true, ample, key_limit)
+    tally.add_all(chunk)
+    expect tally.tracks_key_order() == is_within_limit(chunk, key_limit)
+
+    var next = Tally.decode(tally.encode())
+    if backward { swap(edit whole, edit next) }
+    whole.join(next)
+  }
+
+  whole
+}
+
+test "with key limits, key order is checked for every key or for none" (
+  pairs: List<(Small, Small)>,
+  accidents: List<Accident>,
+  limits: (Positive?, Positive?),
+  chunk_sizes: (Positive, Positive),
+) {
+  source = pairs.map(((key, hash)) => Record { key, hash })
+  copied = after_accidents(source, accidents)
+  first = limited_tally(source, limits.0, chunk_sizes.0, backward: false).summary()
+  second = limited_tally(copied, limits.1, chunk_sizes.1, backward: true).summary()
+  (first_fits, second_fits) = (is_within_limit(source, limits.0), is_within_limit(copied, limits.1))
+  expect first.encode() == summary_of(source, 3, 99, first_fits, ample).encode()
+  expect second.encode() == summary_of(copied, 3, 99, second_fits, ample).encode()
+
+  model = expected(source, copied, 3)
+  expect streamprint.compare(first, second) == Comparison {
+    ..model,
+    key_order: if first_fits and second_fits { model.key_order } else { none },
+    records: :probably(expected_records(source, copied)),
+    keys: if first_fits and second_fits {
+      :probably(expected_keys(source, copied))
+    } else {
+      :not_kept
+    },
+  }
 }
 
 // The smallest allowance stops coping at around 40 differences.
