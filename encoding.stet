@@ -35,7 +35,7 @@ pub fn Tally.encode(self) -> List<u8> {
   claim @is_encoded_as(result)
 
   saved = SavedTally { order: @order, buckets: @buckets, keys: @keys.map(table => table.entries()) }
-  with_checksum(with_limit(body_of(saved, @sketch), @limit), tally_seed)
+  with_checksum(with_limit(body_of(saved, @sketch), @key_limit()), tally_seed)
 }
 
 pub fn Tally.decode(encoded: [u8]) -> Tally fails Unreadable {
@@ -51,7 +51,7 @@ pub fn Tally.decode(encoded: [u8]) -> Tally fails Unreadable {
 
   keys: KeyTable? = if saved.keys is some(slots) { table_of(slots, saved.order) } else { none }
   if keys is some(table) and not key_table.is_within(table.size, limit) { fail Unreadable {} }
-  Tally { order: saved.order, buckets: saved.buckets, keys, sketch, limit }
+  Tally { order: saved.order, buckets: saved.buckets, keys, sketch, limit: limit else 0 }
 }
 
 pub fn Summary.encode(self) -> List<u8> {
@@ -169,7 +169,7 @@ fn table_of(slots: [Slot], whole: Polynomial) -> KeyTable fails Unreadable {
 pub spec fn Tally.is_encoded_as(self, encoded: [u8]) -> Bool {
   has_checksum(encoded, tally_seed) and any saved: SavedTally {
     saved.is_from(self) and any cut in 0..encoded.size - 8 {
-      is_limit_of(encoded[..cut], @limit)
+      is_limit_of(encoded[..cut], @key_limit())
         and is_body_of(encoded[cut..encoded.size - 8], saved, @sketch)
     }
   }

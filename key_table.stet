@@ -109,12 +109,16 @@ pub inline fn KeyTable.add(edit self, key: u64, weight: Residue, limit: KeyLimit
   }
 
   at = probe(@slots, key)
-  is_new = @slots[at].is_vacant()
-  if is_new and not is_within(@size + 1, limit) { fail TooManyKeys {} }
-  store(edit @slots, at, Slot { key, order: @slots[at].order.extended(weight) })
-  if is_new {
+  slot = Slot { key, order: @slots[at].order.extended(weight) }
+
+  // With the limit tested inside this branch, a key that's already here pays nothing for it.
+  if @slots[at].is_vacant() {
+    if not is_within(@size + 1, limit) { fail TooManyKeys {} }
+    store(edit @slots, at, slot)
     reserve(edit @slots, @size + 1)
     @size += 1
+  } else {
+    store(edit @slots, at, slot)
   }
 }
 

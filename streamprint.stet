@@ -61,13 +61,14 @@ pub type Tally {
   buckets: List<Bucket>,
   keys: KeyTable?,
   sketch: Sketch?,
-  // This stays when the keys are dropped, and is none if they were never tracked.
-  limit: KeyLimit?,
+  // The key limit, which stays when the keys are dropped, or 0 for none. With an optional here,
+  // adding takes up to a tenth longer.
+  limit: Count,
 } where buckets.size >= 1
   // No bucket or key can have more records than the total, so only the total can overflow.
   claim record_count_of(@buckets) == @order.count
   claim if @keys is some(keys) { key_table.record_count(keys.slots) == @order.count }
-  claim if @keys is some(keys) { key_table.is_within(keys.size, @limit) }
+  claim if @keys is some(keys) { key_table.is_within(keys.size, KeyLimit.of(@limit)) }
   claim every pub method {
     @bucket_count() == (old self).bucket_count()
       and @allowance() == (old self).allowance()
@@ -129,7 +130,7 @@ pub fn Tally.new(
     buckets: List.filled(bucket_count, Bucket {}),
     keys: if tracks_key_order { KeyTable.new() } else { none },
     sketch: if allowance > 0 { Sketch.new(allowance) } else { none },
-    limit: if tracks_key_order { key_limit } else { none },
+    limit: if tracks_key_order { key_limit else 0 } else { 0 },
   }
 }
 
@@ -143,9 +144,9 @@ pub fn Tally.tracks_key_order(self) -> Bool { @keys is not none }
 pub fn Tally.allowance(self) -> Allowance { @sketch?.allowance else 0 }
 
 // Returns the limit even once it's passed, but none for a tally that was started without key order.
-pub fn Tally.key_limit(self) -> KeyLimit? { @limit }
+pub fn Tally.key_limit(self) -> KeyLimit? { KeyLimit.of(@limit) }
 
-fn Tally.started_with_key_order(self) -> Bool { @keys is not none or @limit is not none }
+fn Tally.started_with_key_order(self) -> Bool { @keys is not none or @key_limit() is not none }
 
 // Adds the stream's next record. Only repeated joins can leave a tally too full for that.
 pub inline fn Tally.add(edit self, record: Record) {
@@ -169,7 +170,7 @@ pub inline fn Tally.add(edit self, record: Record) {
   @order = @order.extended(weight)
   @buckets[at] = @buckets[at].extended(weight)
   if edit @keys is some(keys) {
-    keys.add(record.key, weight, @limit) catch _ { @keys = none }
+    keys.add(record.key, weight, KeyLimit.of(@limit)) catch _ { @keys = none }
   }
 
   if edit @sketch is some(sketch) { sketch.add(Entry { record, copies: 1 }) }
@@ -218,7 +219,7 @@ pub fn Tally.join(edit self, take next: Tally) fails JoinError {
       or (old self).allowance() != later.allowance()
       or ((old self).started_with_key_order()
         and later.started_with_key_order()
-        and old @limit != later.limit)
+        and (old self).key_limit() != later.key_limit())
       or old @order.count + later.order.count > Int.max_value())
   claim if fails { identical(self, old self) }
   claim every a: Stream {
@@ -239,7 +240,10 @@ pub fn Tally.join(edit self, take next: Tally) fails JoinError {
   }
 
   if @allowance() != next.allowance() { fail :different_allowances(@allowance(), next.allowance()) }
-  if started_alike and @limit != next.limit { fail :different_key_limits(@limit, next.limit) }
+  if started_alike and @limit != next.limit {
+    fail :different_key_limits(@key_limit(), next.key_limit())
+  }
+
   if @order.count.checked_add(next.order.count) is none { fail :too_many_records }
 
   @order = @order.joined(next.order)
@@ -250,7 +254,7 @@ pub fn Tally.join(edit self, take next: Tally) fails JoinError {
   proof counts_of_joined(old @buckets, next.buckets, @buckets)
   if edit @sketch is some(sketch) and next.sketch is some(next_sketch) { sketch.join(next_sketch) }
   if edit @keys is some(keys) and take next.keys is some(next_keys) {
-    keys.join(next_keys, @limit) catch _ { @keys = none }
+    keys.join(next_keys, KeyLimit.of(@limit)) catch _ { @keys = none }
   } else {
     @keys = none
   }
