@@ -35,7 +35,7 @@ pub fn Tally.encode(self) -> List<u8> {
   claim @is_encoded_as(result)
 
   saved = SavedTally { order: @order, buckets: @buckets, keys: @keys.map(table => table.entries()) }
-  with_checksum(with_limit(body_of(saved, @sketch), @key_limit()), tally_seed)
+  with_checksum(tally_body(@key_limit(), saved, @sketch), tally_seed)
 }
 
 pub fn Tally.decode(encoded: [u8]) -> Tally fails Unreadable {
@@ -45,8 +45,7 @@ pub fn Tally.decode(encoded: [u8]) -> Tally fails Unreadable {
 
   claim if succeeds { has_checksum(encoded, tally_seed) }
 
-  (limit, body) = split_limit(checked(encoded, tally_seed))
-  (saved, sketch) = parts_of<SavedTally, Sketch>(body)
+  (limit, saved, sketch) = tally_parts(checked(encoded, tally_seed))
   if not buckets_add_up(saved.buckets, saved.order) { fail Unreadable {} }
 
   keys: KeyTable? = if saved.keys is some(slots) { table_of(slots, saved.order) } else { none }
@@ -117,20 +116,41 @@ fn parts_of<First: Bytes<Anywhere>, Second: Bytes<Anywhere>>(body: [u8]) -> (Fir
   (first, second)
 }
 
-fn with_limit(take body: List<u8>, limit: KeyLimit?) -> List<u8> {
-  if limit is some(most) { bytes.encode(most) + body } else { body }
+fn tally_body(limit: KeyLimit?, saved: SavedTally, sketch: Sketch?) -> List<u8> {
+  claim is_tally_body(result, limit, saved, sketch)
+
+  rest = body_of(saved, sketch)
+  most = limit else return rest
+  var body = bytes.encode(most)
+  spec cut = body.size
+  body.extend(rest)
+  prove cut < body.size
+    and bytes.spells(body[..cut], most)
+    and is_body_of(body[cut..], saved, sketch)
+  body
 }
 
 // In Stet's format, a number's first byte is below this, and a record's isn't.
 const first_record_byte: u8 = 128
 
-// Returns a tally's key limit, if it has one, and the bytes after it.
-fn split_limit(body: [u8]) -> (KeyLimit?, [u8]) fails Unreadable {
-  if body.is_empty() or body[0] >= first_record_byte { return (none, body) }
+fn tally_parts(body: [u8]) -> (KeyLimit?, SavedTally, Sketch?) fails Unreadable {
+  claim every limit: KeyLimit? {
+    every saved: SavedTally {
+      every sketch: Sketch? {
+        if is_tally_body(body, limit, saved, sketch) {
+          succeeds and identical(result, (limit, saved, sketch))
+        }
+      }
+    }
+  }
 
-  var at = 0
-  limit = bytes.try_decode_at<KeyLimit>(body, edit at) else fail Unreadable {}
-  (limit, body[at..])
+  var at = 0, limit: KeyLimit? = none
+  if body.first() is some(first) and first < first_record_byte {
+    limit = bytes.try_decode_at<KeyLimit>(body, edit at) else fail Unreadable {}
+  }
+
+  (saved, sketch) = parts_of<SavedTally, Sketch>(body[at..])
+  (limit, saved, sketch)
 }
 
 fn with_checksum(take body: List<u8>, seed: u64) -> List<u8> {
@@ -168,10 +188,7 @@ fn table_of(slots: [Slot], whole: Polynomial) -> KeyTable fails Unreadable {
 // Whether these are bytes that `encode` could return for this tally.
 pub spec fn Tally.is_encoded_as(self, encoded: [u8]) -> Bool {
   has_checksum(encoded, tally_seed) and any saved: SavedTally {
-    saved.is_from(self) and any cut in 0..encoded.size - 8 {
-      is_limit_of(encoded[..cut], @key_limit())
-        and is_body_of(encoded[cut..encoded.size - 8], saved, @sketch)
-    }
+    is_tally_body(encoded[..encoded.size - 8], @key_limit(), saved, @sketch) and saved.is_from(self)
   }
 }
 
@@ -193,8 +210,11 @@ pub spec fn Tally.has_fingerprints_of(self, other: Tally) -> Bool {
     }
 }
 
-spec fn is_limit_of(start: [u8], limit: KeyLimit?) -> Bool {
-  if limit is some(most) { bytes.spells(start, most) } else { start.is_empty() }
+spec fn is_tally_body(body: [u8], limit: KeyLimit?, saved: SavedTally, sketch: Sketch?) -> Bool {
+  most = limit else return is_body_of(body, saved, sketch)
+  any cut in 0..body.size {
+    bytes.spells(body[..cut], most) and is_body_of(body[cut..], saved, sketch)
+  }
 }
 
 spec fn is_body_of<First: Bytes<Anywhere>, Second: Bytes<Anywhere>>(

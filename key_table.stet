@@ -3,7 +3,7 @@
 // This is a hash table with linear probing. It's used in place of a Map because a key's slot can be
 // fetched ahead of time, which is about three times as fast once the table outgrows the cache.
 
-part proofs/key_table, proofs/key_order, proofs/key_sketch
+part proofs/key_table, proofs/key_order, proofs/key_sketch, proofs/key_limit
 
 import splitmix
 import ./polynomial { Polynomial }
@@ -136,6 +136,18 @@ pub fn KeyTable.join(edit self, take next: KeyTable, limit: KeyLimit? = none) fa
       and is_within(@size, limit)
   }
 
+  claim every a: Stream {
+    every b: Stream {
+      if are_keys_of(old @slots, a.records) and are_keys_of(old next.slots, b.records) {
+        succeeds == streams.fits_limit(a.records + b.records, limit)
+      }
+    }
+  } by {
+    keys_of_both(old @slots, old next.slots, a.records, b.records)
+    keys_of_both(old next.slots, old @slots, b.records, a.records)
+    streams.distinct_keys_of_join(a.records, b.records)
+  }
+
   if next.size <= @size {
     @merge(next.slots, :later, limit)
   } else {
@@ -215,7 +227,9 @@ pub fn KeyTable.of_entries(entries: [Slot]) -> KeyTable? {
     result is some(table) and has_same_orders(table.slots, entries)
   }
 
-  claim if result is some(table) { record_count(table.slots) == record_count(entries) }
+  claim if result is some(table) {
+    record_count(table.slots) == record_count(entries) and table.size == entries.size
+  }
 
   var table = KeyTable.new()
   table.merge(entries, :later, none) catch _ { return none }
@@ -352,6 +366,7 @@ pub spec fn are_entries_of(entries: [Slot], slots: [Slot]) -> Bool {
   are_entries(entries)
     and has_same_orders(entries, slots)
     and record_count(entries) == record_count(slots)
+    and entries.size == key_count(slots)
 }
 
 // Whether each key has its records from the first slots, and then those from the second.

@@ -1,8 +1,10 @@
 // The package's rules, stated on its real calls from start to finish. This file is only here for
 // its proofs, and users can't import it.
 
-import ./streamprint { Allowance, BucketCount, Comparison, Record, Summary, Tally, extra_on }
-import ./streams { Shares, Slip, bucket_for, is_interleaving }
+import ./streamprint {
+  Allowance, BucketCount, Comparison, KeyLimit, Record, Summary, Tally, extra_on,
+}
+import ./streams { Shares, Slip, bucket_for, fits_limit, is_interleaving }
 
 // Every way to arrive at a tally. Joins can be grouped in any way, and a tally can be sent as bytes
 // at any point.
@@ -28,36 +30,39 @@ fn tally_of(
   bucket_count: BucketCount,
   tracks_key_order: Bool,
   allowance: Allowance,
+  key_limit: KeyLimit?,
 ) -> Tally {
   claim if succeeds { result.describes(stream_of(history)) }
   claim if succeeds { result.record_count() == stream_of(history).size }
   claim if succeeds {
     result.bucket_count() == bucket_count
-      and result.tracks_key_order() == tracks_key_order
+      and result.tracks_key_order()
+        == (tracks_key_order and fits_limit(stream_of(history), key_limit))
       and result.allowance() == allowance
+      and result.key_limit() == if tracks_key_order { key_limit } else { none }
   }
 
   claim if fails { stream_of(history).size > Int.max_value() }
 
   match history {
-    :started => Tally.new(bucket_count, tracks_key_order, allowance)
+    :started => Tally.new(bucket_count, tracks_key_order, allowance, key_limit)
     :added(earlier, record) => {
-      var tally = tally_of(earlier, bucket_count, tracks_key_order, allowance)
+      var tally = tally_of(earlier, bucket_count, tracks_key_order, allowance, key_limit)
       tally.add(record)
       tally
     }
     :added_all(earlier, batch) => {
-      var tally = tally_of(earlier, bucket_count, tracks_key_order, allowance)
+      var tally = tally_of(earlier, bucket_count, tracks_key_order, allowance, key_limit)
       tally.add_all(batch)
       tally
     }
     :joined(first, second) => {
-      var tally = tally_of(first, bucket_count, tracks_key_order, allowance)
-      tally.join(tally_of(second, bucket_count, tracks_key_order, allowance))
+      var tally = tally_of(first, bucket_count, tracks_key_order, allowance, key_limit)
+      tally.join(tally_of(second, bucket_count, tracks_key_order, allowance, key_limit))
       tally
     }
     :sent(earlier) =>
-      Tally.decode(tally_of(earlier, bucket_count, tracks_key_order, allowance).encode())
+      Tally.decode(tally_of(earlier, bucket_count, tracks_key_order, allowance, key_limit).encode())
   }
 }
 
@@ -66,7 +71,13 @@ pub data Side {
   history: History,
   tracks_key_order: Bool,
   allowance: Allowance,
+  key_limit: KeyLimit?,
   sends_summary: Bool,
+}
+
+// Whether key order is still tracked at the end. This depends on the stream, and not on its cuts.
+spec fn Side.keeps_key_order(self) -> Bool {
+  @tracks_key_order and fits_limit(stream_of(@history), @key_limit)
 }
 
 fn summary_of(side: Side, bucket_count: BucketCount) -> Summary {
@@ -74,13 +85,15 @@ fn summary_of(side: Side, bucket_count: BucketCount) -> Summary {
   claim if succeeds { result.record_count() == stream_of(side.history).size }
   claim if succeeds {
     result.bucket_count() == bucket_count
-      and result.tracks_key_order() == side.tracks_key_order
+      and result.tracks_key_order() == side.keeps_key_order()
       and result.allowance() == side.allowance
   }
 
   claim if fails { stream_of(side.history).size > Int.max_value() }
 
-  summary = tally_of(side.history, bucket_count, side.tracks_key_order, side.allowance).summary()
+  summary = tally_of(
+    side.history, bucket_count, side.tracks_key_order, side.allowance, side.key_limit,
+  ).summary()
   if side.sends_summary { Summary.decode(summary.encode()) } else { summary }
 }
 
@@ -90,7 +103,7 @@ pub fn compare_sides(a: Side, b: Side, bucket_count: BucketCount) -> Comparison 
 
   claim if x.size <= Int.max_value() and y.size <= Int.max_value() { succeeds }
   claim if succeeds {
-    (result.key_order is not none) == (a.tracks_key_order and b.tracks_key_order)
+    (result.key_order is not none) == (a.keeps_key_order() and b.keeps_key_order())
   }
 
   // Equal streams match, wherever they were cut.
@@ -204,23 +217,54 @@ pub fn compare_twice(
 
   require a.allowance == c.allowance, b.allowance == d.allowance
 
-  // Reordering never changes the records list, and interleaving keys never changes the keys list.
+  // Neither reordering nor a key limit ever changes the contents finding or the records list.
   claim if succeeds and is_permutation(w, y) and is_permutation(x, z) {
     result.0.records == result.1.records
   }
 
+  claim if succeeds and is_permutation(w, y) and is_permutation(x, z) {
+    every at in 0..bucket_count { result.0.contents.lists(at) == result.1.contents.lists(at) }
+  }
+
+  // Interleaving keys never changes the keys list.
   claim if succeeds
       and is_interleaving(w, y)
       and is_interleaving(x, z)
       and a.tracks_key_order == c.tracks_key_order
-      and b.tracks_key_order == d.tracks_key_order {
+      and b.tracks_key_order == d.tracks_key_order
+      and a.key_limit == c.key_limit
+      and b.key_limit == d.key_limit {
     result.0.keys == result.1.keys
   }
 
   (first, second) = (summary_of(a, bucket_count), summary_of(b, bucket_count))
   (third, fourth) = (summary_of(c, bucket_count), summary_of(d, bucket_count))
+  proof streams.interleaving_keeps_distinct_keys(w, y)
+  proof streams.interleaving_keeps_distinct_keys(x, z)
   proof streamprint.streams_decide_fingerprints(first, third, w, y)
   proof streamprint.streams_decide_fingerprints(second, fourth, x, z)
   proof streamprint.fingerprints_decide_lists(first, second, third, fourth)
   (streamprint.compare(first, second), streamprint.compare(third, fourth))
+}
+
+// Within its limit, a stream has the summary that it would have with no limit. Past it, it has that
+// of a tally that was started without key order.
+pub fn summarize_twice(
+  limited: Side,
+  plain: Side,
+  bucket_count: BucketCount,
+) -> (Summary, Summary) {
+  spec x = stream_of(limited.history)
+
+  claim if succeeds
+      and stream_of(plain.history) == x
+      and plain.allowance == limited.allowance
+      and plain.key_limit is none
+      and plain.tracks_key_order == limited.keeps_key_order() {
+    identical(result.0, result.1)
+  }
+
+  (first, second) = (summary_of(limited, bucket_count), summary_of(plain, bucket_count))
+  proof streamprint.stream_decides_summary(first, second, x)
+  (first, second)
 }

@@ -156,6 +156,7 @@ pub inline fn Tally.add(edit self, record: Record) {
     if (old self).describes(stream.records) { @describes(stream.records + [record]) }
   } by {
     buckets_of_extended(old @buckets, @buckets, stream.records, record)
+    if (old @keys) is some(before) { key_table.size_of_stream(before.slots, stream.records) }
     if (old @keys) is some(before) and @keys is some(after) {
       key_table.keys_of_extended(before.slots, after.slots, stream.records, record)
     }
@@ -268,6 +269,7 @@ pub fn Tally.join(edit self, take next: Tally) fails JoinError {
   } by {
     streams.order_of_joined(old @order, later.order, @order, a.records, b.records)
     buckets_of_joined(old @buckets, later.buckets, @buckets, a.records, b.records)
+    streams.distinct_keys_of_join(a.records, b.records)
     if (old @keys) is some(first) and later.keys is some(second) and @keys is some(both) {
       key_table.keys_of_joined(first.slots, second.slots, both.slots, a.records, b.records)
     }
@@ -332,6 +334,9 @@ pub spec fn Tally.describes(self, stream: [Record]) -> Bool {
   is_order_of(@order, stream)
     and are_buckets_of(@buckets, stream)
     and (if @keys is some(keys) { key_table.are_keys_of(keys.slots, stream) })
+    and (if @started_with_key_order() {
+      @tracks_key_order() == streams.fits_limit(stream, @key_limit())
+    })
     and if @sketch is some(sketch) { sketch.holds_records(stream) }
 }
 

@@ -1,7 +1,7 @@
 // What each fingerprint of a stream is, written as plainly as possible for the claims to use. None
 // of this is compiled.
 
-part proofs/streams, proofs/slips
+part proofs/streams, proofs/slips, proofs/distinct_keys
 
 import ./polynomial { Polynomial, base }
 import ./record as records { BucketCount, Record }
@@ -51,6 +51,19 @@ pub spec fn of_key(stream: [Record], key: u64) -> [Record] {
 
 pub spec fn without_key(stream: [Record], key: u64) -> [Record] {
   stream.filter(record => record.key != key)
+}
+
+// How many records are the first of their key.
+pub spec fn distinct_keys(stream: [Record]) -> Int {
+  claim 0 <= result <= stream.size
+
+  last = stream.last() else return 0
+  earlier = stream[..stream.size - 1]
+  distinct_keys(earlier) + if of_key(earlier, last.key).is_empty() { 1 } else { 0 }
+}
+
+pub spec fn fits_limit(stream: [Record], limit: Int?) -> Bool {
+  if limit is some(most) { distinct_keys(stream) <= most }
 }
 
 // Whether two streams differ at most in how their keys are interleaved.

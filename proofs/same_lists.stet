@@ -40,6 +40,21 @@ internal proof fn streams_decide_fingerprints(a: Summary, b: Summary, x: [Record
   }
 }
 
+internal proof fn stream_decides_summary(a: Summary, b: Summary, x: [Record]) {
+  spec is_alike = a.describes(x)
+    and b.describes(x)
+    and a.bucket_count() == b.bucket_count()
+    and a.allowance() == b.allowance()
+    and a.tracks_key_order() == b.tracks_key_order()
+
+  claim if is_alike { identical(a, b) }
+
+  if is_alike {
+    streams_decide_fingerprints(a, b, x, x)
+    prove a.buckets == b.buckets
+  }
+}
+
 proof fn contents_decide_records(a: Summary, b: Summary, c: Summary, d: Summary) {
   require a.buckets.size == b.buckets.size, a.has_contents_of(c), b.has_contents_of(d)
   claim named_records(a, b) == named_records(c, d)
@@ -52,8 +67,10 @@ proof fn key_order_decides_keys(a: Summary, b: Summary, c: Summary, d: Summary) 
 
 internal proof fn fingerprints_decide_lists(a: Summary, b: Summary, c: Summary, d: Summary) {
   claim if compare(a, b) returns first and compare(c, d) returns second {
-    (if a.has_contents_of(c) and b.has_contents_of(d) { first.records == second.records })
-      and if a.has_key_order_of(c) and b.has_key_order_of(d) { first.keys == second.keys }
+    (if a.has_contents_of(c) and b.has_contents_of(d) {
+      first.records == second.records
+        and every at in 0..a.buckets.size { first.contents.lists(at) == second.contents.lists(at) }
+    }) and if a.has_key_order_of(c) and b.has_key_order_of(d) { first.keys == second.keys }
   }
 
   if a.buckets.size == b.buckets.size {
