@@ -143,6 +143,7 @@ pub fn KeyTable.join(edit self, take next: KeyTable, limit: KeyLimit? = none) fa
       }
     }
   } by {
+    // The count comes out the same, whichever table is kept.
     keys_of_both(old @slots, old next.slots, a.records, b.records)
     keys_of_both(old next.slots, old @slots, b.records, a.records)
     streams.distinct_keys_of_join(a.records, b.records)

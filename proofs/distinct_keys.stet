@@ -20,14 +20,13 @@ pub proof fn more_keys_count_more(a: [Record], b: [Record]) {
   decreases a.size
 
   if a.last() is some(last) {
-    distinct_without_key(a, last.key)
-    distinct_without_key(b, last.key)
+    distinct_without_key(a, last.key)  // The first stream loses a key,
+    distinct_without_key(b, last.key)  // and so does the second.
     (rest_of_a, rest_of_b) = (without_key(a, last.key), without_key(b, last.key))
     prove every key: u64 {
       of_key(rest_of_a, key).is_empty() or not of_key(rest_of_b, key).is_empty()
     } by {
       key_without_key(a, last.key, key)
-      key_without_key(b, last.key, key)
     }
 
     more_keys_count_more(rest_of_a, rest_of_b)
@@ -38,6 +37,7 @@ pub proof fn distinct_keys_of_join(a: [Record], b: [Record]) {
   claim distinct_keys(a + b) >= max(distinct_keys(a), distinct_keys(b))
   claim distinct_keys(a + b) == distinct_keys(b + a)
 
+  // A join has every key of each side, in whichever order they come.
   more_keys_count_more(a, a + b)
   more_keys_count_more(b, a + b)
   more_keys_count_more(a + b, b + a)

@@ -38,7 +38,6 @@ proof fn new_keys_of_stream(own: [Slot], next: [Slot], a: [Record], b: [Record])
     if not last.is_vacant() {
       streams.distinct_without_key(a + b, last.key)
       streams.distinct_without_key(a + rest, last.key)
-      streams.key_without_key(b, last.key, last.key)
       prove without_key(a + rest, last.key) == without_key(a + b, last.key)
     }
   } else if b.last() is some(last) {

@@ -49,10 +49,7 @@ internal proof fn stream_decides_summary(a: Summary, b: Summary, x: [Record]) {
 
   claim if is_alike { identical(a, b) }
 
-  if is_alike {
-    streams_decide_fingerprints(a, b, x, x)
-    prove a.buckets == b.buckets
-  }
+  if is_alike { streams_decide_fingerprints(a, b, x, x) }
 }
 
 proof fn contents_decide_records(a: Summary, b: Summary, c: Summary, d: Summary) {
