@@ -21,7 +21,7 @@ import local/streamprint { Record, Summary, Tally }
 fn main() {
   claim never panics
 
-  var tally = Tally.new(allowance: 10)
+  var tally = Tally.new(allowance: 10, key_limit: 1000)
   tally.add_all([Record { key: 1, hash: 2 }])
   tally.join(Tally.decode(tally.encode()))
   if tally.record_count() < Int.max_value() { tally.add(Record { key: 3, hash: 4 }) }
