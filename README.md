@@ -37,9 +37,10 @@ demo/main.stet is a longer example, which hashes real records and traces each ac
 
 | Call | What it does |
 |-|-|
-| `Tally.new(bucket_count, tracks_key_order, allowance)` | Starts a tally. By default it has 256 buckets, tracks key order, and has an allowance of 0. |
+| `Tally.new(bucket_count, tracks_key_order, allowance, key_limit)` | Starts a tally. By default it has 256 buckets, tracks key order, and has an allowance of 0 and no key limit. |
 | `add(record)`, `add_all(batch)` | Adds the next records. A batch is faster when there are many keys. |
 | `join(next)` | Adds the chunk that comes next. It fails if the two tallies have different settings. |
+| `tracks_key_order()` | Says whether a tally, or a summary, has key order. It's false once the key limit is passed. |
 | `summary()` | Returns the finished fingerprints, about 9 KB for 256 buckets and no allowance. A summary can't be joined. |
 | `compare(a, b)` | Compares two summaries. It fails if they have different numbers of buckets. |
 | `bucket_of(key, bucket_count)` | Says which bucket a key is in, to find the records behind a difference. Give it the tally's number of buckets, or it assumes 256. |
@@ -152,7 +153,8 @@ A billion records took 48 s in one pass with an allowance of 1,000, and 22 s wit
 Tracking key order takes 48 to 96 bytes for each distinct key, and half as much again while the table
 grows. **If nearly every record has a key of its own, use `Tally.new(tracks_key_order: false)`,** which
 takes 6 KB, plus its allowance's memory, however long the stream is. `order` still names each bucket
-whose own records changed places, but can't say whether they had the same key.
+whose own records changed places, but can't say whether they had the same key. If you don't know how
+many keys there'll be, give a key limit.
 
 A join only reads the keys of whichever side has fewer, so neighboring chunks can be joined in any
 grouping, even from last to first. But `join(next)` copies `next` if you use it again afterward.
@@ -169,10 +171,37 @@ slow/billion.stet generates a billion records, and finds the two that were swapp
 | 10 million | 38 s | 18 s, and 4.3 GB at the peak |
 | All different, with key order not tracked | 13 s | 4 s |
 
+## Limiting the keys
+`Tally.new(key_limit: 1_000_000)` tracks key order for up to a million distinct key hashes, and until
+then has the summary that it would have with no limit. One key more, and it stops tracking key order
+for good and frees that memory. Every record still counts, and the summary is that of a tally that
+was started without key order. So `key_order` is then none and `keys` isn't kept, while `contents`
+and `records` are as they would have been.
+
+The two sides of a comparison needn't have the same limit, but tallies that are joined do, or the join
+fails with `:different_key_limits`. The limit is on the joined stream: key order is dropped if either
+chunk has passed it, or if they do between them. A tally keeps its limit when it's sent as bytes, and
+after it has passed it. One that's started without key order ignores the limit.
+
+**Choosing a limit.** Divide the bytes that you can spare for one tally by 72, and round down to a
+power of two. The table of keys grows by doubling, so any other limit costs as much as the next power
+of two. If you join tallies or send them as bytes, allow about twice as much. Each worker that runs at
+the same time needs its own share, and an allowance's memory is extra.
+
+| Key limit | One tally, at its peak | Joining two, or encoding or decoding one |
+|-|-|-|
+| 131,072 | 10 MB | 20 MB |
+| 1,000,000 or 1,048,576 | 76 MB | 155 MB |
+| 8,388,608 | 0.6 GB | 1.0 GB |
+| 33,554,432 | 2.4 GB | 4.0 GB |
+
+Those are measured peaks of a whole program. With a limit of a million, 50 million keys also took 76 MB.
+
 ## What's proved
 These hold for every stream of up to 2^63 - 1 records, and for every way to build its summary: any mix
-of `add`, `add_all` and `join`, grouped in any way, with any allowance and with or without key order on
-either side, and with tallies or summaries sent as bytes at any point. proved.stet states them together.
+of `add`, `add_all` and `join`, grouped in any way, with any allowance and key limit and with or
+without key order on either side, and with tallies or summaries sent as bytes at any point. proved.stet
+states them together.
 
 No false alarms:
 - Equal streams match, wherever they were cut into chunks.
@@ -194,7 +223,8 @@ No silence, unless fingerprints collide:
 Of the two lists:
 - Cutting, joining and trips through bytes never change either, or whether it gives up. Nor does
   reordering change `records`, or interleaving different keys change `keys`.
-- A list is kept just when the settings allow it. If nothing differs, it's then named and empty.
+- A list is kept just when the settings allow it and, for `keys`, neither side passed its key limit. If
+  nothing differs, it's then named and empty.
 - A named list has its entries once each, in ascending order.
 - If the second side is put right just as a named `records` says, `contents` then matches.
 - `contents` lists each named record's bucket, and `key_order` lists just the named keys' buckets.
@@ -202,9 +232,16 @@ Of the two lists:
 Those last two are checked on every call: a list that fails them gives up. That real differences do
 get named, and rightly, is only tested.
 
+Of a key limit:
+- A tally that started with key order tracks it just when its stream has no more distinct keys than
+  the limit, and then tracks it for every key.
+- Within the limit, the summary is the one that there would be with no limit. Past it, it's that of a
+  tally that was started without key order.
+- A limit never changes `contents` or `records`.
+
 And of each call:
-- `decode` accepts what `encode` wrote, and gives back the same fingerprints. It refuses bytes that
-  don't end with their checksum.
+- `decode` accepts what `encode` wrote, and gives back the same fingerprints and key limit. It refuses
+  bytes that don't end with their checksum.
 - A join fails only for different settings or more than 2^63 - 1 records, and then changes nothing.
   A comparison fails only for different numbers of buckets.
 - Every call ends without a panic, whatever bytes it's given, apart from running out of memory and
@@ -227,17 +264,20 @@ themselves.
 - That with 256 buckets and an allowance of 1,000, a summary is under 400 KB and adding takes at most
   five times as long, and that comparing takes under a second at any allowance.
 - That the mixing spreads records and keys well, and never changes, so that bytes saved by the first
-  version still match, and that with no allowance the same bytes are still written.
+  version still match, and that with no allowance or key limit the same bytes are still written.
 - That damage to bytes spoils their checksum, and that a tally isn't read as a summary or the reverse.
 - That a comparison's text agrees with its findings and lists, and calls each match and named list
   probable, and that a failure gives the right reason.
 - That a key takes 48 to 96 bytes, that ordinary keys don't pile up in their table, and that no
   grouping of joins is slow. The times above were only measured.
+- That a table doesn't grow past its key limit, that it's freed when the limit is passed, and that 50
+  million keys take under 200 MB with a limit of a million.
 - That `stet add` warns a user of no guard or loop. slow/added.sh checks that, and is run by hand.
 
 ## What's checked at run time
-A number of buckets has to be at least 1, and an allowance from 0 to 100,000. Passing anything else
-panics, so check one that comes from a setting, as with `Allowance.of(n)`.
+A number of buckets or a key limit has to be at least 1, and an allowance from 0 to 100,000. Passing
+anything else panics, so check one that comes from a setting, as with `Allowance.of(n)`. Handle a none
+from `KeyLimit.of(n)` yourself, since `Tally.new` would take it to mean no limit.
 
 `add` and `add_all` require that the tally stays within 2^63 - 1 records, and panic otherwise. Only
 repeated joins can get that far. If you test `record_count()` first, your own code can
