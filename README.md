@@ -185,15 +185,16 @@ after it has passed it. One that's started without key order ignores the limit.
 
 **Choosing a limit.** Divide the bytes that you can spare for one tally by 72, and round down to a
 power of two. The table of keys grows by doubling, so any other limit costs as much as the next power
-of two. If you join tallies or send them as bytes, allow about twice as much. Each worker that runs at
-the same time needs its own share, and an allowance's memory is extra.
+of two. Allow about twice as much to join two tallies or encode one, and three times as much to decode
+one while you hold another. Each worker that runs at the same time needs its own share, and an
+allowance's memory is extra.
 
-| Key limit | One tally, at its peak | Joining two, or encoding or decoding one |
-|-|-|-|
-| 131,072 | 10 MB | 20 MB |
-| 1,000,000 or 1,048,576 | 76 MB | 155 MB |
-| 8,388,608 | 0.6 GB | 1.0 GB |
-| 33,554,432 | 2.4 GB | 4.0 GB |
+| Key limit | One tally, at its peak | Joining two | Decoding one beside another |
+|-|-|-|-|
+| 131,072 | 10 MB | 19 MB | 20 MB |
+| 1,000,000 or 1,048,576 | 76 MB | 155 MB | 200 MB |
+| 8,388,608 | 0.6 GB | 1.0 GB | 1.2 GB |
+| 33,554,432 | 2.4 GB | 4.0 GB | 4.7 GB |
 
 Those are measured peaks of a whole program. With a limit of a million, 50 million keys also took 76 MB.
 
