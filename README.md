@@ -199,33 +199,37 @@ allowance's memory is extra.
 Those are measured peaks of a whole program. With a limit of a million, 50 million keys also took 76 MB.
 
 ## What's proved
-These hold for every stream of up to 2^63 - 1 records, and for every way to build its summary: any mix
-of `add`, `add_all` and `join`, grouped in any way, with any allowance and key limit and with or
-without key order on either side, and with tallies or summaries sent as bytes at any point. proved.stet
+These hold for every stream of up to 2^63 - 1 records, with any settings. It doesn't matter how you mix
+and group `add`, `add_all` and `join`, or when you send tallies or summaries as bytes. proved.stet
 states them together.
+
+**The rules on `key_order` apply only if both sides still track key order.** If either was started
+without it, or passed its key limit, `key_order` is none. A swap within a key then shows only in
+`order`.
 
 No false alarms:
 - Equal streams match, wherever they were cut into chunks.
 - Reordering records never makes `contents` differ.
 - Interleaving different keys never makes `key_order` differ, even if they share a bucket.
 - If each key went whole to one worker, `contents` and `key_order` match in any order of joining.
-- Every reported difference is real, in the streams and in each bucket that's listed.
+- When a finding says `:differs`, the streams really differ in that way, and so does each bucket that
+  it lists.
 
 No silence, unless fingerprints collide:
 - Every fingerprint that differs is reported, whether it's a bucket's or the whole stream's.
 - If a bucket has more records on one side than on the other, `contents` lists it.
 - If the only accident is one changed record, `contents` lists the original's bucket. If it's one swap
-  of neighbors, `order` differs, and if they have the same key, `key_order` lists its bucket. Both
-  suppose that the two records aren't mixed down to the same 61-bit number.
+  of neighbors, `order` differs, and if they have the same key, `key_order` lists its bucket. Either
+  accident can only be missed if its two records are mixed down to the same 61-bit number.
 - A bucket that one finding lists is listed by the later ones too. The reverse can fail: if the sums
   collide, a change of contents is reported as a change of order.
 - Buckets are listed once each, in ascending order. Only `order` can differ without listing any.
 
-Of the two lists:
-- Cutting, joining and trips through bytes never change either, or whether it gives up. Nor does
-  reordering change `records`, or interleaving different keys change `keys`.
-- A list is kept just when the settings allow it and, for `keys`, neither side passed its key limit. If
-  nothing differs, it's then named and empty.
+Of the lists, `records` and `keys`:
+- Cutting, joining and trips through bytes never change a list, or whether it gives up.
+- Reordering never changes `records`, and interleaving different keys never changes `keys`.
+- `records` is kept just when both sides have the same allowance, above 0. `keys` also needs both to
+  still track key order. If nothing differs, a list that's kept is named and empty.
 - A named list has its entries once each, in ascending order.
 - If the second side is put right just as a named `records` says, `contents` then matches.
 - `contents` lists each named record's bucket, and `key_order` lists just the named keys' buckets.
