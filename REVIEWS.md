@@ -44,3 +44,43 @@ These follow from what README.md or NOTES.md says, but could hurt a user. The wo
 
 Keys that were chosen to collide are still slow, which the owner has accepted: 200,000 took about 30 s
 on a busy machine, with no limit or one of a million, and 0.05 s with a limit of 10,000.
+
+## 2027-01-08, a second look
+**No bug was found.** This review went where the one above didn't, and its five points still stand.
+
+### What was tried
+- **Older versions,** built from this history, on 500 drawn streams that were cut and joined. With no
+  limit, the bytes are those of 06ee0aa (before limits) and a67ad42 (before allowances). The first build,
+  eab47fe, writes the same summaries, and other bytes for 58 tallies, which open with the same summary.
+  Old versions refuse an allowance, or a tally with a limit from 1 to 2^63 - 1, and read a limited
+  tally's summary. With no limit, adding is as fast as in 06ee0aa, as far as a noisy machine shows.
+- **Other targets.** 3,000 comparisons gave the same bytes and text as native code, a development build,
+  JavaScript and Wasm. They had keys and hashes at the edges of 53, 61 and 64 bits, and up to 2^52
+  copies of a record.
+- **Large sizes.** A tally of 100 million keys came through 2.4 GB of bytes with the same summary. 30
+  million buckets still named one lost record and its bucket. 2^32 + 2 single calls of `add` were
+  counted rightly.
+- **Long runs.** 100 tables in a row, each read by four parallel workers, stayed under 370 MB with a
+  limit of a million. The limit was just met, or passed in the join or in each worker. The first and
+  last tables were checked, and had the summary of one pass.
+- **Full allowances where README.md has few runs.** At 1,600, 6 of 400,000 lists gave up, which is within
+  the promise. None did of 20,000 at 10,000, or of 2,000 at 100,000. Every named list was right.
+- **Settings that are read at run time,** in a project that added the package. Each one out of range
+  panics, also when a limit is passed as an `Int?`.
+- **Raw values as hashes.** For 15 plain changes, such as adding 1 or flipping a sign or an exponent bit,
+  no two of 33 million keys could trade values unnoticed (searched in a copy of the mixing). A change
+  that was built against the mixing can: keys 29647448 and 26002422, trading the hashes 0 and
+  0x8000000200000008, give "contents and key order probably match". That's forgery, which SPEC.md
+  leaves out.
+
+### For the owner to decide
+1. **A slightly larger allowance usually gives up again.** When a list gives up by chance, README.md and
+   the text say to try a larger allowance, which means reading both streams again. But the second try
+   isn't a fresh chance. Losing just (1247790, 1247790) and (3644944, 3644944) makes `records` give up at
+   allowances of 1,000, 1,001, 1,500 and 2,000. Of 1,089 such pairs that give up at 1,000, 60% still do
+   at 1,100, 15% at 2,000, 1% at 4,000 and one pair at 10,000. The promised rate holds for each try by
+   itself. Should README.md say to try ten times the allowance?
+2. **The recipe for lost rows ignores `copies`.** In demo/lost_rows.stet, which README.md shows, let the
+   source hold one row three times and the copy hold it twice. The list rightly says "the first has 1
+   more", but the recipe prints "copy again" three times, which would leave two too many. The demo's
+   own rows are all different, but a caller who copies it for a log with repeated lines isn't warned.
