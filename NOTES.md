@@ -1,13 +1,7 @@
 # Notes
 
 ## Open questions
-- **Should a tally that passed its key limit join one with the same limit that hasn't?** It's meant to
-  behave like a tally that was started without key order, and that one is refused. But then whether
-  equal streams match would depend on where they were cut, against rules 1 and 14. So they join, and
-  the result doesn't track key order. Nor does it if the two only pass the limit between them.
-- **Does a tally that passed its key limit still have that limit?** It's taken to keep it, in its bytes
-  too, so a join with another limit, or with no limit, fails whatever the records were. It does join a
-  tally that was started without key order, which has no limit to compare.
+None.
 
 ## Rules that must always hold
 1. Equal streams match, wherever they were cut into chunks.
@@ -54,6 +48,9 @@
   say follows on lines of its own, records first, with hashes in decimal.
 - If tallies differ in several settings, a join reports the buckets first, then key tracking, then
   the allowances, then the key limits.
+- A tally that passed its key limit joins one with the same limit, whether or not that has passed it,
+  and one that was started without key order. It refuses any other limit, or no limit. So with mixed
+  settings, a refusal can depend on how the joins are grouped.
 - A join keeps the settings of the tally that's joined into.
 - A list that sees a difference that its finding missed gives up, even within its allowance. That
   takes a collision.
