@@ -33,12 +33,22 @@ test "opposite swaps in two keys of a bucket don't cancel out" {
   expect comparison.key_order == :differs([0])
 }
 
-test "nothing is said of key order if it wasn't tracked" {
+test "a swap within a key says that key order wasn't checked, whichever side lacks it" {
+  tracks = each((false, true), (true, false), (false, false))
+  var first = Tally.new(256, tracks.0), second = Tally.new(256, tracks.1)
+  first.add_all([Record { key: 1, hash: 10 }, Record { key: 1, hash: 11 }])
+  second.add_all([Record { key: 1, hash: 11 }, Record { key: 1, hash: 10 }])
+  expect "{compare(first.summary(), second.summary())}"
+    == "order differs in bucket 53; contents probably match; key order wasn't checked"
+}
+
+test "untracked key order is only mentioned if just the order differs" {
   start = Tally.new(tracks_key_order: false)
-  expect "{compared([(1, 5), (2, 6)], [(2, 6), (1, 5)], start)}"
-    == "order differs; contents probably match"
-  expect "{compared([(1, 5), (1, 6)], [(1, 6), (1, 5)], start)}"
-    == "order differs in bucket {streamprint.bucket_of(1)}; contents probably match"
+  expect "{compared([(1, 10), (2, 20)], [(2, 20), (1, 10)], start)}"
+    == "order differs; contents probably match; key order wasn't checked"
+  expect "{compared([(1, 10), (2, 20)], [(1, 10), (2, 20)], start)}"
+    == "contents and order probably match"
+  expect "{compared([(1, 10), (2, 20)], [(1, 10)], start)}" == "contents differ in bucket 144"
 }
 
 test "a long list of buckets is cut short in the text" {

@@ -43,8 +43,33 @@ test "the record that brings one key too many still counts" {
 test "past the limit, a swap only shows in the order" {
   comparison = compare(tally_of(ordered, 2).summary(), tally_of(swapped, 2).summary())
   expect comparison.key_order is none
-  expect "{comparison}" == "order differs in bucket 53; contents probably match"
+  expect "{comparison}"
+    == "order differs in bucket 53; contents probably match; key order wasn't checked"
   expect comparison.records == :probably([]) and comparison.keys == :not_kept
+}
+
+// Compares a stream of 100,000 keys with a copy that four workers split by key.
+fn text_for_split_copy(key_limit: KeyLimit, has_swap: Bool) -> Text {
+  var stream = List.filled_by(300_000, n => Record { key: u64(n % 100_000), hash: u64(n) })
+  var source = Tally.new(key_limit: key_limit), copied = Tally.new(key_limit: key_limit)
+  source.add_all(stream)
+
+  if has_swap { stream.swap(7, 100_007) }
+  for worker in 0..4 {
+    var tally = Tally.new(key_limit: key_limit)
+    tally.add_all(stream.filter(record => record.key % 4 == u64(worker)))
+    copied.join(tally)
+  }
+
+  "{compare(source.summary(), copied.summary())}"
+}
+
+test "workers that split by key are told when their limit leaves key order unchecked" {
+  expect text_for_split_copy(100_000, has_swap: true)
+    == "key order differs in bucket 1; contents probably match"
+  expect text_for_split_copy(99_999, has_swap: each(false, true))
+    == "order differs in buckets 0, 1, 2, 3, 4, 5, 6, 7, 8, 9 and 246 more; "
+      + "contents probably match; key order wasn't checked"
 }
 
 test "a limit counts keys and not records, and key order never comes back" {

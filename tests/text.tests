@@ -33,8 +33,9 @@ test "the text gives the most serious finding, with that finding's own buckets" 
 
 test "the buckets of `order` are only shown if key order wasn't tracked" {
   expect text_of(same, none, :differs([3, 8]))
-    == "order differs in buckets 3, 8; contents probably match"
-  expect text_of(same, none, :differs([])) == "order differs; contents probably match"
+    == "order differs in buckets 3, 8; contents probably match; key order wasn't checked"
+  expect text_of(same, none, :differs([]))
+    == "order differs; contents probably match; key order wasn't checked"
   expect text_of(same, same, each(:differs([]), :differs([3, 8])))
     == "order differs; contents and key order probably match"
 }
