@@ -140,6 +140,8 @@ fn finding(take buckets: List<Size>) -> Finding {
 // Says in one line what the most serious difference is, and then what each list has to add.
 Comparison is Shown {
   fn text(self) -> Text {
+    claim result.starts_with(@headline())
+
     @headline()
       + listing_text("records", @records, surplus => "{surplus}")
       + listing_text("keys", @keys, key => "{key}")
@@ -147,6 +149,15 @@ Comparison is Shown {
 }
 
 fn Comparison.headline(self) -> Text {
+  // Workers that split by key ignore `order`, so they have to be told what's known of key order.
+  claim if @contents is :probably_same and @order is :differs(_) {
+    match @key_order {
+      some(:differs(_)) => result.starts_with("key order differs")
+      some(:probably_same) => result.ends_with("key order probably match")
+      none => result.ends_with("; key order wasn't checked")
+    }
+  }
+
   if @contents is :differs(buckets) { return "contents differ{place(buckets)}" }
 
   match (@key_order, @order) {
