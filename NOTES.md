@@ -21,7 +21,7 @@ None.
    has the same key limit.
 10. Joining chunks never rereads the keys of the side that has more, so no grouping of joins is slow.
 11. An allowance never changes the three findings. With an allowance of 0 and no key limit, the bytes
-    and the text are those of the first version.
+    are those of the first version, and so is the text, apart from "; key order wasn't checked".
 12. A named list of records accounts for the whole difference: put right exactly what it names, and
     the contents match. Part of a list is never given.
 13. Nothing is named without a certain difference behind it: `contents` lists each named record's
@@ -36,6 +36,8 @@ None.
 18. Key order is checked for every key or for none, never for only some.
 19. A stream with no more distinct keys than its limit has the summary that it would have with no
     limit. One with more has the summary of a tally that was started without key order.
+20. If contents probably match and order differs, the text always says whether key order differs,
+    probably matches or wasn't checked.
 
 ## Other rules
 - The numbers drawn from a record, the modulus, the base and the cells that an allowance gets never

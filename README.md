@@ -58,7 +58,9 @@ Each question is stricter than the one before, so a bucket that one finding list
 later ones too.
 
 If your workers each took their own keys, and not consecutive chunks, join their tallies in any order
-and ignore `order`.
+and ignore `order`. **Such a copy passes only if key order was checked and probably matches,** that is,
+if `key_order` is `some(:probably_same)`. If it's none, a key's records could be shuffled unnoticed.
+When just `order` differs, the text's first line then ends with "; key order wasn't checked".
 
 **A match is only probable.** The fingerprints are sums and polynomials modulo 2^61 - 1. If the hashes
 behave like random numbers, about one accident in 2^61 is missed. Two records with the same key hash
@@ -244,6 +246,10 @@ Of a key limit:
   tally that was started without key order.
 - A limit never changes `contents` or `records`.
 
+Of the text:
+- If contents probably match and order differs, the text says whether key order differs, probably
+  matches or wasn't checked, just as `key_order` has it.
+
 And of each call:
 - `decode` accepts what `encode` wrote, and gives back the same fingerprints and key limit. It refuses
   bytes that don't end with their checksum.
@@ -252,9 +258,9 @@ And of each call:
 - Every call ends without a panic, whatever bytes it's given, apart from running out of memory and
   the checks under "What's checked at run time". How soon it ends isn't proved.
 
-The proofs end at the findings and lists of `compare`. They take as given how a record is mixed down
-to a number, a bucket and the cells that name it, and what Stet's `bytes` and `xxh` libraries claim of
-themselves.
+Apart from that rule on the text, the proofs end at the findings and lists of `compare`. They take as
+given how a record is mixed down to a number, a bucket and the cells that name it, and what Stet's
+`bytes` and `xxh` libraries claim of themselves.
 
 ## What's only tested
 - That other accidents are noticed, such as several changes or a distant move, and that each bucket
@@ -271,8 +277,8 @@ themselves.
 - That the mixing spreads records and keys well, and never changes, so that bytes saved by the first
   version still match, and that with no allowance or key limit the same bytes are still written.
 - That damage to bytes spoils their checksum, and that a tally isn't read as a summary or the reverse.
-- That a comparison's text agrees with its findings and lists, and calls each match and named list
-  probable, and that a failure gives the right reason.
+- That the rest of a comparison's text agrees with its findings and lists, and calls each match and
+  named list probable, and that a failure gives the right reason.
 - That a key takes 48 to 96 bytes, that ordinary keys don't pile up in their table, and that no
   grouping of joins is slow. The times above were only measured.
 - That a table doesn't grow past its key limit, that it's freed when the limit is passed, and that 50

@@ -163,7 +163,8 @@ fn Comparison.headline(self) -> Text {
   match (@key_order, @order) {
     (some(:differs(buckets)), _) => "key order differs{place(buckets)}; contents probably match"
     (some(:probably_same), :differs(_)) => "order differs; contents and key order probably match"
-    (none, :differs(buckets)) => "order differs{place(buckets)}; contents probably match"
+    (none, :differs(buckets)) =>
+      "order differs{place(buckets)}; contents probably match; key order wasn't checked"
     (_, :probably_same) => "contents and order probably match"
   }
 }
