@@ -13,10 +13,7 @@ fn summarize(rows: [Row]) -> Summary {
   tally.summary()
 }
 
-fn main() {
-  source = List.filled_by(1000, n => Row { id: u64(n), text: "order {n}" })
-  copied = source.filter(row => row.id != 7 and row.id != 512)
-
+fn check(source: [Row], copied: [Row]) {
   comparison = streamprint.compare(summarize(source), summarize(copied))
   Console.print("{comparison}")
 
@@ -29,4 +26,9 @@ fn main() {
     }
     :gave_up | :not_kept => Console.print("check the buckets of the findings instead")
   }
+}
+
+fn main() {
+  source = List.filled_by(1000, n => Row { id: u64(n), text: "order {n}" })
+  check(source, source.filter(row => row.id != 7 and row.id != 512))
 }

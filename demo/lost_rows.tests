@@ -16,3 +16,34 @@ test "the lost rows are found from the two summaries" {
     "copy again: order 512",
   ]
 }
+
+// Returns the lines that are printed after the comparison.
+fn advice(source: [Row], copied: [Row]) -> List<Text> {
+  var stdout = FakeStdout.new()
+  with Console = edit stdout { check(source, copied) }
+
+  printed = stdout.out.utf8_lossy()
+  comparison = "{streamprint.compare(summarize(source), summarize(copied))}\n"
+  rest = printed.strip_prefix(comparison) else panic("the comparison comes first")
+  rest.lines().map(line => "{line}")
+}
+
+test "a repeated row is copied or removed just as often as it has to be" {
+  row = Row { id: 7, text: "order 7" }
+  source = List.filled(3, row)
+  expect advice(source, List.filled(2, row)) == ["copy again: order 7"]
+  expect advice(source, List.filled(5, row)) == ["remove: order 7", "remove: order 7"]
+  expect advice(source, source) == []
+}
+
+test "rows to copy come before rows to remove" {
+  source = [Row { id: 1, text: "a" }, Row { id: 2, text: "b" }, Row { id: 3, text: "c" }]
+  copied = [Row { id: 1, text: "a" }, Row { id: 2, text: "x" }]
+  expect advice(source, copied) == ["copy again: b", "copy again: c", "remove: x"]
+}
+
+test "rows come in their own side's order, and the earliest of identical ones are taken" {
+  (a, b) = (Row { id: 1, text: "a" }, Row { id: 2, text: "b" })
+  expect advice([b, a, b], [b]) == ["copy again: b", "copy again: a"]
+  expect advice([b], [b, a, b]) == ["remove: b", "remove: a"]
+}
