@@ -47,3 +47,29 @@ test "rows come in their own side's order, and the earliest of identical ones ar
   expect advice([b, a, b], [b]) == ["copy again: b", "copy again: a"]
   expect advice([b], [b, a, b]) == ["remove: b", "remove: a"]
 }
+
+// Few values, so that rows often repeat and share an id. A row can be told from its text.
+type Small = u8 where it < 3
+
+fn row_of(pair: (Small, Small)) -> Row { Row { id: pair.0, text: "{pair.0}.{pair.1}" } }
+
+test "doing just what's printed makes the contents match, with no step to spare" (
+  a: List<(Small, Small)>,
+  b: List<(Small, Small)>,
+) {
+  (source, copied) = (a.map(row_of), b.map(row_of))
+  steps = advice(source, copied)
+
+  var mended = copy copied
+  for step in steps {
+    (action, text) = step.cut_text(": ")
+    if action == "copy again" {
+      mended.push(source.first_where(row => row.text == text) else panic("not in the source"))
+    } else {
+      expect action == "remove" and not steps.has("copy again: {text else ""}")
+      _ = mended.remove(mended.find_where(row => row.text == text) else panic("not in the copy"))
+    }
+  }
+
+  expect mended.map(row => row.text).sorted() == source.map(row => row.text).sorted()
+}

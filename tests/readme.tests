@@ -1,0 +1,15 @@
+// Users copy the examples from README.md, so those have to be the programs that are tested.
+
+const readme: [u8] = embed "../README.md"
+const lost_rows: [u8] = embed "../demo/lost_rows.stet"
+
+// Leaves out a program's opening comment, and imports the package as a user would.
+fn as_shown(program: [u8]) -> Text {
+  source = program.utf8_lossy()
+  code = source.cut_text("\n\n").1 else panic("a program opens with a comment")
+  "```stet\n{code.replace("import streamprint", "import local/streamprint")}```\n"
+}
+
+test "README.md shows each example just as it's tested" {
+  expect readme.contains(as_shown(lost_rows))
+}
