@@ -1,7 +1,9 @@
 # Notes
 
 ## Open questions
-None.
+- **Should the example for lost rows print each row's id too?** It prints just the text, as the ticket
+  asks. If rows with different ids have the same text, "remove: x" doesn't say which one to remove, so
+  rule 21 takes a line to mean the row that it was printed for.
 
 ## Rules that must always hold
 1. Equal streams match, wherever they were cut into chunks.
@@ -38,6 +40,8 @@ None.
     limit. One with more has the summary of a tally that was started without key order.
 20. If contents probably match and order differs, the text always says whether key order differs,
     probably matches or wasn't checked.
+21. When the records are named, doing just what the example for lost rows prints makes the contents
+    match.
 
 ## Other rules
 - The numbers drawn from a record, the modulus, the base and the cells that an allowance gets never

@@ -68,10 +68,10 @@ and record hash count as the same, so use a good 64-bit hash, and the same one o
 
 ## Naming what differs
 An allowance, from 0 to 100,000, says how many differences a comparison should be able to name. This
-is demo/lost_rows.stet, which gets from a failed comparison to the lost rows:
+is demo/lost_rows.stet, which gets from a failed comparison to the rows to copy again or remove:
 
 ```stet
-import local/streamprint { Record, Summary, Tally }
+import local/streamprint { Record, Summary, Surplus, Tally }
 import xxh
 
 data Row { id: u64, text: Text }
@@ -84,22 +84,33 @@ fn summarize(rows: [Row]) -> Summary {
   tally.summary()
 }
 
-fn main() {
-  source = List.filled_by(1000, n => Row { id: u64(n), text: "order {n}" })
-  copied = source.filter(row => row.id != 7 and row.id != 512)
+// Prints a row once for each surplus copy. Among identical rows, the earliest are taken.
+fn print_rows(action: Str, rows: [Row], surpluses: [Surplus]) {
+  var remaining: Map<Record, Int> = Map.of(surpluses, one => (one.record, one.copies))
+  for row in rows {
+    if edit remaining.get(record_of(row)) is some(copies) and copies > 0 {
+      copies -= 1
+      Console.print("{action}: {row.text}")
+    }
+  }
+}
 
+fn check(source: [Row], copied: [Row]) {
   comparison = streamprint.compare(summarize(source), summarize(copied))
   Console.print("{comparison}")
 
   match comparison.records {
     :probably(surpluses) => {
-      lost = Set.of(surpluses.filter(one => one.side is :first).map(one => one.record))
-      for row in source {
-        if lost.has(record_of(row)) { Console.print("copy again: {row.text}") }
-      }
+      print_rows("copy again", source, surpluses.filter(one => one.side is :first))
+      print_rows("remove", copied, surpluses.filter(one => one.side is :second))
     }
     :gave_up | :not_kept => Console.print("check the buckets of the findings instead")
   }
+}
+
+fn main() {
+  source = List.filled_by(1000, n => Row { id: u64(n), text: "order {n}" })
+  check(source, source.filter(row => row.id != 7 and row.id != 512))
 }
 ```
 ```text
@@ -268,6 +279,7 @@ given how a record is mixed down to a number, a bucket and the cells that name i
   against a model that keeps both streams.
 - That a named list has exactly the records or keys that differ, against the same model, and that an
   allowance leaves the findings as they were.
+- That doing just what demo/lost_rows.stet prints makes the contents match, when the records are named.
 - That a list within its allowance gives up at most once in 10,000 comparisons. In a long run of
   test/give_up_rate.stet, one list or the other gave up in 185 of 25 million. That was mostly at
   allowances up to 100, with 80,000 comparisons at 1,600 and only 200 at 100,000. sketch.stet has the

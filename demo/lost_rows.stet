@@ -1,6 +1,6 @@
-// Gets from a failed comparison to the rows that a copy lost. README.md shows this program.
+// Gets from a failed comparison to the rows to copy again or remove. README.md shows this program.
 
-import streamprint { Record, Summary, Tally }
+import streamprint { Record, Summary, Surplus, Tally }
 import xxh
 
 data Row { id: u64, text: Text }
@@ -13,16 +13,25 @@ fn summarize(rows: [Row]) -> Summary {
   tally.summary()
 }
 
+// Prints a row once for each surplus copy. Among identical rows, the earliest are taken.
+fn print_rows(action: Str, rows: [Row], surpluses: [Surplus]) {
+  var remaining: Map<Record, Int> = Map.of(surpluses, one => (one.record, one.copies))
+  for row in rows {
+    if edit remaining.get(record_of(row)) is some(copies) and copies > 0 {
+      copies -= 1
+      Console.print("{action}: {row.text}")
+    }
+  }
+}
+
 fn check(source: [Row], copied: [Row]) {
   comparison = streamprint.compare(summarize(source), summarize(copied))
   Console.print("{comparison}")
 
   match comparison.records {
     :probably(surpluses) => {
-      lost = Set.of(surpluses.filter(one => one.side is :first).map(one => one.record))
-      for row in source {
-        if lost.has(record_of(row)) { Console.print("copy again: {row.text}") }
-      }
+      print_rows("copy again", source, surpluses.filter(one => one.side is :first))
+      print_rows("remove", copied, surpluses.filter(one => one.side is :second))
     }
     :gave_up | :not_kept => Console.print("check the buckets of the findings instead")
   }
