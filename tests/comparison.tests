@@ -17,6 +17,12 @@ test "a lost record's bucket is named" {
     == "contents differ in bucket {streamprint.bucket_of(2)}"
 }
 
+test "a key's bucket depends on the number of buckets, and a tally starts with 256" {
+  expect streamprint.bucket_of(1, 1024) == 213 and streamprint.bucket_of(1, 256) == 53
+  expect "{compared([(1, 10)], [], Tally.new(1024))}" == "contents differ in bucket 213"
+  expect "{compared([(1, 10)], [], Tally.new())}" == "contents differ in bucket 53"
+}
+
 test "a swap within a key changes the key order" {
   expect "{compared([(1, 5), (1, 6)], [(1, 6), (1, 5)])}"
     == "key order differs in bucket {streamprint.bucket_of(1)}; contents probably match"
