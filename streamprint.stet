@@ -31,8 +31,9 @@ pub type KeyLimit = key_table.KeyLimit
 
 pub const default_bucket_count: BucketCount = 256
 
-// Returns the bucket that a key's records go in, counting from 0.
-pub fn bucket_of(key: u64, bucket_count: BucketCount = default_bucket_count) -> Size {
+// Returns the bucket that a key's records go in, counting from 0. Give it the `bucket_count()` of
+// the tally or the summary.
+pub fn bucket_of(key: u64, bucket_count: BucketCount) -> Size {
   claim result < bucket_count and result == streams.bucket_for(key, bucket_count)
 
   records.bucket_of(key, bucket_count)
