@@ -43,7 +43,7 @@ demo/main.stet is a longer example, which hashes real records and traces each ac
 | `tracks_key_order()` | Says whether a tally, or a summary, has key order. It's false once the key limit is passed. |
 | `summary()` | Returns the finished fingerprints, about 9 KB for 256 buckets and no allowance. A summary can't be joined. |
 | `compare(a, b)` | Compares two summaries. It fails if they have different numbers of buckets. |
-| `bucket_of(key, bucket_count)` | Says which bucket a key is in, to find the records behind a difference. Give it the tally's number of buckets, or it assumes 256. |
+| `bucket_of(key, bucket_count)` | Says which bucket a key is in, to find the records behind a difference. Give it the `bucket_count()` of the tally or the summary. |
 | `encode()`, `Tally.decode(bytes)`, `Summary.decode(bytes)` | Carries a tally or a summary to another process. Damaged bytes are refused. |
 
 A comparison has three findings. Each is `:probably_same`, or `:differs` with a list of buckets.

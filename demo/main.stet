@@ -34,7 +34,10 @@ fn check(title: Str, source: Summary, copied: [Entry]) {
   Console.print("{title}: {comparison}")
 
   if comparison.key_order is some(:differs(buckets)) {
-    suspects = accounts.filter(account => buckets.has(streamprint.bucket_of(key_of(account))))
+    suspects = accounts.filter(account => {
+      buckets.has(streamprint.bucket_of(key_of(account), source.bucket_count()))
+    })
+
     Console.print("  accounts to look at: {suspects.join(", ")}")
   }
 }

@@ -50,7 +50,7 @@ pub fn run(size: Int, key_count: u64, tracks_key_order: Bool) {
   Console.print("  {worker_count} workers, joined and compared: {Clock.monotonic() - middle}")
   Console.print("  {comparison}")
 
-  order: Finding = :differs([streamprint.bucket_of(0)])
+  order: Finding = :differs([streamprint.bucket_of(0, source.bucket_count())])
   key_order: Finding? = if tracks_key_order { order } else { none }
   expected = Comparison { contents: :probably_same, key_order, order }
   if comparison != expected { fail WrongAnswer {} }

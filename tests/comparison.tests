@@ -14,7 +14,7 @@ test "a match is only called probable" {
 
 test "a lost record's bucket is named" {
   expect "{compared([(1, 5), (2, 6)], [(1, 5)])}"
-    == "contents differ in bucket {streamprint.bucket_of(2)}"
+    == "contents differ in bucket {streamprint.bucket_of(2, 256)}"
 }
 
 test "a key's bucket depends on the number of buckets, and a tally starts with 256" {
@@ -25,7 +25,7 @@ test "a key's bucket depends on the number of buckets, and a tally starts with 2
 
 test "a swap within a key changes the key order" {
   expect "{compared([(1, 5), (1, 6)], [(1, 6), (1, 5)])}"
-    == "key order differs in bucket {streamprint.bucket_of(1)}; contents probably match"
+    == "key order differs in bucket {streamprint.bucket_of(1, 256)}; contents probably match"
 }
 
 test "a swap of two keys doesn't, even in one bucket" {

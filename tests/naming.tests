@@ -110,6 +110,6 @@ test "nothing is kept unless both sides have the same allowance" {
   for comparison in [compare(first, second), compare(second, first)] {
     expect comparison == compared(whole, lacking, Tally.new())
     expect comparison.records == :not_kept and comparison.keys == :not_kept
-    expect "{comparison}" == "contents differ in bucket {streamprint.bucket_of(2)}"
+    expect "{comparison}" == "contents differ in bucket {streamprint.bucket_of(2, 256)}"
   }
 }
