@@ -4,6 +4,7 @@ import streamprint { Record, Tally }
 import ./memory
 
 data WrongAnswer {}
+data TooSlow {}
 
 fn join_all(take tallies: List<Tally>) -> Tally? {
   for at in reverse 1..tallies.size { tallies[at - 1].join(tallies[at]) }
@@ -17,12 +18,34 @@ fn tally_of(from: Int, to: Int) -> Tally {
   tally
 }
 
-fn main() {
-  tallies = List.filled_by(400, chunk => tally_of(1000 * chunk, 1000 * (chunk + 1)))
-  whole = join_all(tallies) else fail WrongAnswer {}
-  if whole.record_count() != 400_000 or whole.summary() != tally_of(0, 400_000).summary() {
-    fail WrongAnswer {}
+// Joins a list whose tallies have these numbers of keys.
+fn check(sizes: [Int]) {
+  start = Clock.monotonic()
+  expected = tally_of(0, sizes.sum()).summary()
+
+  // This leaves room for a busy machine.
+  limit = (Clock.monotonic() - start) * 20 + 1s
+
+  var tallies = List<Tally>(), count = 0
+  for size in sizes {
+    tallies.push(tally_of(count, count + size))
+    count += size
   }
 
+  began = Clock.monotonic()
+  whole = join_all(tallies) else fail WrongAnswer {}
+  elapsed = Clock.monotonic() - began
+  Console.print("{sizes.size} tallies: {elapsed} of {limit}")
+  if whole.record_count() != count or whole.summary() != expected { fail WrongAnswer {} }
   memory.check_peak(150_000_000)
+  if elapsed > limit { fail TooSlow {} }
+}
+
+// The same 400,000 keys have to fit the same limits, however they're shared out.
+fn main() {
+  check(List.filled(400, 1000))
+  check(List.filled(4000, 100))
+
+  small = List.filled(2000, 50)
+  for at in [0, small.size / 2, small.size] { check(small[..at] + [300_000] + small[at..]) }
 }
