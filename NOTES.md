@@ -21,7 +21,9 @@
    chosen to collide can make one slow.
 9. A tally or a summary that was sent as bytes has the same fingerprints when it arrives, and a tally
    has the same key limit.
-10. Joining chunks never rereads the keys of the side that has more, so no grouping of joins is slow.
+10. Joining chunks never rereads the keys of the side that has more, so no grouping of joins is slow,
+    unless the caller keeps `next`, even in a list, which copies it. Joining a list as README.md shows
+    takes time and memory in step with the keys.
 11. An allowance never changes the three findings. With an allowance of 0 and no key limit, the bytes
     are those of the first version, and so is the text, apart from "; key order wasn't checked".
 12. A named list of records accounts for the whole difference: put right exactly what it names, and

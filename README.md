@@ -39,7 +39,7 @@ demo/main.stet is a longer example, which hashes real records and traces each ac
 |-|-|
 | `Tally.new(bucket_count, tracks_key_order, allowance, key_limit)` | Starts a tally. By default it has 256 buckets, tracks key order, and has an allowance of 0 and no key limit. |
 | `add(record)`, `add_all(batch)` | Adds the next records. A batch is faster when there are many keys. |
-| `join(next)` | Adds the chunk that comes next. It fails if the two tallies have different settings. |
+| `join(next)` | Adds the chunk that comes next. It fails if the two tallies have different settings. For many, see "Joining a list of tallies". |
 | `tracks_key_order()` | Says whether a tally, or a summary, has key order. It's false once the key limit is passed. |
 | `summary()` | Returns the finished fingerprints, about 9 KB for 256 buckets and no allowance. A summary can't be joined. |
 | `compare(a, b)` | Compares two summaries. It fails if they have different numbers of buckets. |
@@ -162,6 +162,43 @@ The bytes are for a huge stream. The settings fix how many numbers a summary has
 are saved in fewer bytes. Every join reads the extra memory, so use long chunks with a large allowance.
 A billion records took 48 s in one pass with an allowance of 1,000, and 22 s without.
 
+## Joining a list of tallies
+This is demo/join_list.stet. Its time and memory grow in step with the keys, and these 400,000 take
+46 MB and 0.1 s.
+
+```stet
+import local/streamprint { Record, Tally }
+
+// Joins the tallies of consecutive chunks, and returns none if there aren't any.
+pub fn join_all(take tallies: List<Tally>) -> Tally? {
+  if tallies.is_empty() { return none }
+
+  // Starting from the first keeps its settings, and `take` frees each of the rest once it's joined.
+  var whole = tallies.remove(0)
+  for next in take tallies { whole.join(next) }
+  whole
+}
+
+fn main() {
+  tallies = List.filled_by(400, chunk => {
+    var tally = Tally.new()
+    for n in 0..1000 { tally.add(Record { key: u64(1000 * chunk + n), hash: 1 }) }
+    tally
+  })
+
+  if join_all(tallies) is some(whole) { Console.print("{whole.record_count()} records") }
+}
+```
+```text
+400000 records
+```
+
+**Don't join a list in place from last to first,** as in
+`for i in reverse 1..n { tallies[i - 1].join(tallies[i]) }`. Each tally that's left in the list then
+holds a copy of all the keys after it, so time and memory grow with the square of the number of
+tallies. For the same 400,000 keys, that loop takes 5.7 GB and 4 to 6 s. To go from last to first, `pop`
+each tally off the list before you join it.
+
 ## Memory and speed
 Tracking key order takes 48 to 96 bytes for each distinct key, and half as much again while the table
 grows. **If nearly every record has a key of its own, use `Tally.new(tracks_key_order: false)`,** which
@@ -169,8 +206,9 @@ takes 6 KB, plus its allowance's memory, however long the stream is. `order` sti
 whose own records changed places, but can't say whether they had the same key. If you don't know how
 many keys there'll be, give a key limit.
 
-A join only reads the keys of whichever side has fewer, so neighboring chunks can be joined in any
-grouping, even from last to first. But `join(next)` copies `next` if you use it again afterward.
+Neighboring chunks give the same summary in any grouping, and a join only reads the keys of whichever
+side has fewer. But `join(next)` first copies all of `next` if you use it again afterward, or just leave
+it in a list. That can be very costly, so join a list as shown above.
 
 Keys that were chosen to collide make `add`, `join` and `Tally.decode` very slow: about 20 s for
 200,000 of them, and four times that for twice as many. If strangers choose your keys, hash them with
@@ -292,7 +330,9 @@ given how a record is mixed down to a number, a bucket and the cells that name i
 - That the rest of a comparison's text agrees with its findings and lists, and calls each match and
   named list probable, and that a failure gives the right reason.
 - That a key takes 48 to 96 bytes, that ordinary keys don't pile up in their table, and that no
-  grouping of joins is slow. The times above were only measured.
+  grouping of joins is slow if each `next` is given up. The times above were only measured.
+- That demo/join_list.stet gives the summary of one pass, and joins 400,000 keys in under 150 MB,
+  whether they're in 400 tallies or 4,000.
 - That a table doesn't grow past its key limit, that it's freed when the limit is passed, and that 50
   million keys take under 200 MB with a limit of a million.
 - That `stet add` warns a user of no guard or loop. slow/added.sh checks that, and is run by hand.

@@ -210,7 +210,8 @@ pub fn Tally.add_all(edit self, batch: [Record]) {
 // join that fails changes nothing. Key order is dropped if the two pass their key limit between
 // them, or either has already.
 //
-// It only reads the keys of whichever side has fewer, but `next` is copied if you use it afterward.
+// It only reads the keys of whichever side has fewer, but `next` is copied if you use it afterward,
+// or leave it in a list. So join a list with `for next in take tallies`, as README.md shows.
 pub fn Tally.join(edit self, take next: Tally) fails JoinError {
   spec later = old next
 

@@ -1,15 +1,11 @@
-// Joining a whole list of tallies should take time and memory in step with their keys.
+// Joining a list of tallies as README.md shows should take time and memory in step with the keys.
 
 import streamprint { Record, Tally }
+import ../demo/join_list { join_all }
 import ./memory
 
 data WrongAnswer {}
 data TooSlow {}
-
-fn join_all(take tallies: List<Tally>) -> Tally? {
-  for at in reverse 1..tallies.size { tallies[at - 1].join(tallies[at]) }
-  tallies.first()
-}
 
 // Each record has a key of its own.
 fn tally_of(from: Int, to: Int) -> Tally {

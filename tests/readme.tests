@@ -2,6 +2,7 @@
 
 const readme: [u8] = embed "../README.md"
 const lost_rows: [u8] = embed "../demo/lost_rows.stet"
+const join_list: [u8] = embed "../demo/join_list.stet"
 
 // Leaves out a program's opening comment, and imports the package as a user would.
 fn as_shown(program: [u8]) -> Text {
@@ -11,5 +12,5 @@ fn as_shown(program: [u8]) -> Text {
 }
 
 test "README.md shows each example just as it's tested" {
-  expect readme.contains(as_shown(lost_rows))
+  expect readme.contains(as_shown(each(lost_rows, join_list)))
 }
