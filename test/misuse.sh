@@ -8,7 +8,11 @@ trap 'rm -f "$program"' EXIT
 
 # Prints what the compiler says of a user's program that makes this call.
 check() {
-  printf 'import streamprint\n\nfn main() {\n  _ = streamprint.%s\n}\n' "$1" > "$program"
+  cat > "$program" <<END
+import streamprint { Allowance, BucketCount, KeyLimit, Tally, bucket_of }
+
+fn main() { _ = $1 }
+END
   stet check "$program" 2>&1
 }
 
@@ -19,3 +23,5 @@ refused() {
 }
 
 refused arg-count 'bucket_of(1)' 'bucket_of(1, 1024)'
+refused type-mismatch 'Tally.new(key_limit: KeyLimit.of(0))' 'Tally.new(key_limit: 2)'
+refused type-mismatch 'Tally.new(key_limit: KeyLimit.of(-1))' 'Tally.new(key_limit: 2)'
