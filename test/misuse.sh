@@ -23,5 +23,15 @@ refused() {
 }
 
 refused arg-count 'bucket_of(1)' 'bucket_of(1, 1024)'
-refused type-mismatch 'Tally.new(key_limit: KeyLimit.of(0))' 'Tally.new(key_limit: 2)'
-refused type-mismatch 'Tally.new(key_limit: KeyLimit.of(-1))' 'Tally.new(key_limit: 2)'
+
+# A caller has to deal with a setting that failed its check, whichever it is.
+for value in 0 -1 100_001; do
+  for call in \
+    "Tally.new(bucket_count: BucketCount.of($value)" \
+    "Tally.new(allowance: Allowance.of($value)" \
+    "Tally.new(key_limit: KeyLimit.of($value)" \
+    "bucket_of(1, BucketCount.of($value)"
+  do
+    refused type-mismatch "$call)" "$call else return)"
+  done
+done
