@@ -44,6 +44,8 @@
     probably matches or wasn't checked.
 21. When the records are named, doing just what the example for lost rows prints makes the contents
     match.
+22. A setting that failed its check is never accepted, and a key's bucket is never given for a guessed
+    number of buckets.
 
 ## Other rules
 - The numbers drawn from a record, the modulus, the base and the cells that an allowance gets never
@@ -65,5 +67,6 @@
 - Equal streams give equal bytes for their summaries, but not always for their tallies.
 - A version from before allowances refuses bytes that have one as unreadable. So does one from before
   key limits, for a tally that has a limit. A summary doesn't hold the limit.
+- A tally that an earlier version saved with a limit of 2^63 - 1 opens with no limit.
 - A tally is full at 2^63 - 1 records, and only repeated joins can get that far. `add` and `add_all`
   require room for their records, and panic before adding any if there isn't.

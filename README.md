@@ -234,6 +234,9 @@ fails with `:different_key_limits`. The limit is on the joined stream: key order
 chunk has passed it, or if they do between them. A tally keeps its limit when it's sent as bytes, and
 after it has passed it. One that's started without key order ignores the limit.
 
+Leave the limit out to have none, or pass `streamprint.no_key_limit` if your program chooses as it
+runs. That's 2^63 - 1, which can never be passed, and `key_limit()` returns none for it.
+
 **Choosing a limit.** Divide the bytes that you can spare for one tally by 72, and round down to a
 power of two. The table of keys grows by doubling, so any other limit costs as much as the next power
 of two. Allow about twice as much to join two tallies or encode one, and three times as much to decode
@@ -290,7 +293,7 @@ get named, and rightly, is only tested.
 
 Of a key limit:
 - A tally that started with key order tracks it just when its stream has no more distinct keys than
-  the limit, and then tracks it for every key.
+  the limit, and then tracks it for every key. With no limit, it always does.
 - Within the limit, the summary is the one that there would be with no limit. Past it, it's that of a
   tally that was started without key order.
 - A limit never changes `contents` or `records`.
@@ -335,12 +338,14 @@ given how a record is mixed down to a number, a bucket and the cells that name i
   whether they're in 400 tallies or 4,000.
 - That a table doesn't grow past its key limit, that it's freed when the limit is passed, and that 50
   million keys take under 200 MB with a limit of a million.
+- That a program doesn't compile if it passes a setting straight from its check, or asks for a key's
+  bucket without the number of buckets.
 - That `stet add` warns a user of no guard or loop. slow/added.sh checks that, and is run by hand.
 
 ## What's checked at run time
 A number of buckets or a key limit has to be at least 1, and an allowance from 0 to 100,000. Passing
-anything else panics, so check one that comes from a setting, as with `Allowance.of(n)`. Handle a none
-from `KeyLimit.of(n)` yourself, since `Tally.new` would take it to mean no limit.
+anything else panics, so check one that comes from a setting, as with `Allowance.of(n)`. Your program
+won't compile until it deals with a failed check, as in `KeyLimit.of(n) else fail BadSetting {}`.
 
 `add` and `add_all` require that the tally stays within 2^63 - 1 records, and panic otherwise. Only
 repeated joins can get that far. If you test `record_count()` first, your own code can

@@ -45,12 +45,13 @@ pub fn Tally.decode(encoded: [u8]) -> Tally fails Unreadable {
 
   claim if succeeds { has_checksum(encoded, tally_seed) }
 
-  (limit, saved, sketch) = tally_parts(checked(encoded, tally_seed))
+  (saved_limit, saved, sketch) = tally_parts(checked(encoded, tally_seed))
   if not buckets_add_up(saved.buckets, saved.order) { fail Unreadable {} }
 
+  limit = saved_limit else no_key_limit
   keys: KeyTable? = if saved.keys is some(slots) { table_of(slots, saved.order) } else { none }
-  if keys is some(table) and not key_table.is_within(table.size, limit) { fail Unreadable {} }
-  Tally { order: saved.order, buckets: saved.buckets, keys, sketch, limit: limit else 0 }
+  if keys is some(table) and table.size > limit { fail Unreadable {} }
+  Tally { order: saved.order, buckets: saved.buckets, keys, sketch, limit }
 }
 
 pub fn Summary.encode(self) -> List<u8> {

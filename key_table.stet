@@ -20,11 +20,10 @@ pub fn Slot.is_vacant(self) -> Bool { @order.count == 0 }
 // How many distinct keys a table may hold.
 pub type KeyLimit = Int where it >= 1
 
-pub data TooManyKeys {}
+// No stream can pass this limit.
+pub const no_key_limit: KeyLimit = Int.max_value()
 
-pub inline fn is_within(key_count: Int, limit: KeyLimit?) -> Bool {
-  if limit is some(most) { key_count <= most } else { true }
-}
+pub data TooManyKeys {}
 
 pub type KeyTable { pub readonly slots: List<Slot>, pub readonly size: Size }
   claim is_sound(@slots) and @size == key_count(@slots) and 2 * @size <= @slots.size
@@ -92,12 +91,12 @@ pub fn KeyTable.get(self, key: u64) -> Polynomial {
 }
 
 // Adds a key's next record. A key that's one too many fails before the table can grow for it.
-pub inline fn KeyTable.add(edit self, key: u64, weight: Residue, limit: KeyLimit? = none)
+pub inline fn KeyTable.add(edit self, key: u64, weight: Residue, limit: KeyLimit = no_key_limit)
     fails TooManyKeys {
   spec is_new_key = lookup(old @slots, key).count == 0
 
   proved require record_count(@slots) < Int.max_value()
-  claim fails == (is_new_key and not is_within(old @size + 1, limit))
+  claim fails == (is_new_key and old @size >= limit)
   claim if succeeds {
     @size == old @size + (if is_new_key { 1 } else { 0 })
       and record_count(@slots) == record_count(old @slots) + 1
@@ -113,7 +112,7 @@ pub inline fn KeyTable.add(edit self, key: u64, weight: Residue, limit: KeyLimit
 
   // With the limit tested inside this branch, a key that's already here pays nothing for it.
   if @slots[at].is_vacant() {
-    if not is_within(@size + 1, limit) { fail TooManyKeys {} }
+    if @size >= limit { fail TooManyKeys {} }
     store(edit @slots, at, slot)
     reserve(edit @slots, @size + 1)
     @size += 1
@@ -128,12 +127,13 @@ pub inline fn KeyTable.add(edit self, key: u64, weight: Residue, limit: KeyLimit
 //
 // If the two have too many keys between them, this fails without growing, and may be left holding
 // either one's keys.
-pub fn KeyTable.join(edit self, take next: KeyTable, limit: KeyLimit? = none) fails TooManyKeys {
+pub fn KeyTable.join(edit self, take next: KeyTable, limit: KeyLimit = no_key_limit)
+    fails TooManyKeys {
   proved require record_count(@slots) + record_count(next.slots) <= Int.max_value()
   claim if succeeds {
     record_count(@slots) == record_count(old @slots) + record_count(old next.slots)
       and is_join_of(@slots, old @slots, old next.slots)
-      and is_within(@size, limit)
+      and @size <= limit
   }
 
   claim every a: Stream {
@@ -160,12 +160,11 @@ pub fn KeyTable.join(edit self, take next: KeyTable, limit: KeyLimit? = none) fa
 // Whether another chunk comes right before a table's own, or right after it.
 type Position = earlier | later
 
-fn KeyTable.merge(edit self, chunk: [Slot], position: Position, limit: KeyLimit?)
-    fails TooManyKeys {
+fn KeyTable.merge(edit self, chunk: [Slot], position: Position, limit: KeyLimit) fails TooManyKeys {
   spec total = old @size + new_key_count(old @slots, chunk)
 
   proved require record_count(@slots) + record_count(chunk) <= Int.max_value()
-  claim succeeds == is_within(total, limit)
+  claim succeeds == (total <= limit)
   claim if succeeds {
     record_count(@slots) == record_count(old @slots) + record_count(chunk)
   }
@@ -178,7 +177,7 @@ fn KeyTable.merge(edit self, chunk: [Slot], position: Position, limit: KeyLimit?
   // they'd crowd one end of a table that only grew as they came.
   new_keys = chunk.count(slot => not slot.is_vacant() and @get(slot.key).count == 0)
   prove new_keys == new_key_count(old @slots, chunk)
-  if not is_within(@size + new_keys, limit) { fail TooManyKeys {} }
+  if @size + new_keys > limit { fail TooManyKeys {} }
   reserve(edit @slots, @size + new_keys)
 
   for done, slot in chunk {
@@ -233,7 +232,7 @@ pub fn KeyTable.of_entries(entries: [Slot]) -> KeyTable? {
   }
 
   var table = KeyTable.new()
-  table.merge(entries, :later, none) catch _ { return none }
+  table.merge(entries, :later, no_key_limit) catch _ { return none }
   if table.size == entries.size { table } else { none }
 }
 

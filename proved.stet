@@ -2,7 +2,7 @@
 // its proofs, and users can't import it.
 
 import ./streamprint {
-  Allowance, BucketCount, Comparison, KeyLimit, Record, Summary, Tally, extra_on,
+  Allowance, BucketCount, Comparison, KeyLimit, Record, Summary, Tally, extra_on, no_key_limit,
 }
 import ./streams { Shares, Slip, bucket_for, fits_limit, is_interleaving }
 
@@ -30,7 +30,7 @@ fn tally_of(
   bucket_count: BucketCount,
   tracks_key_order: Bool,
   allowance: Allowance,
-  key_limit: KeyLimit?,
+  key_limit: KeyLimit,
 ) -> Tally {
   claim if succeeds { result.describes(stream_of(history)) }
   claim if succeeds { result.record_count() == stream_of(history).size }
@@ -39,8 +39,12 @@ fn tally_of(
       and result.tracks_key_order()
         == (tracks_key_order and fits_limit(stream_of(history), key_limit))
       and result.allowance() == allowance
-      and result.key_limit() == if tracks_key_order { key_limit } else { none }
+      and result.key_limit()
+        == if tracks_key_order and key_limit != no_key_limit { key_limit } else { none }
   }
+
+  // Without a limit, key order is never dropped.
+  claim if succeeds and key_limit == no_key_limit { result.tracks_key_order() == tracks_key_order }
 
   claim if fails { stream_of(history).size > Int.max_value() }
 
@@ -71,7 +75,7 @@ pub data Side {
   history: History,
   tracks_key_order: Bool,
   allowance: Allowance,
-  key_limit: KeyLimit?,
+  key_limit: KeyLimit,
   sends_summary: Bool,
 }
 
@@ -259,7 +263,7 @@ pub fn summarize_twice(
   claim if succeeds
       and stream_of(plain.history) == x
       and plain.allowance == limited.allowance
-      and plain.key_limit is none
+      and plain.key_limit == no_key_limit
       and plain.tracks_key_order == limited.keeps_key_order() {
     identical(result.0, result.1)
   }

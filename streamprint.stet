@@ -31,6 +31,10 @@ pub type KeyLimit = key_table.KeyLimit
 
 pub const default_bucket_count: BucketCount = 256
 
+// The largest key limit, which can never be passed, and so counts as none. A key limit isn't
+// optional, or else one that failed `KeyLimit.of` would be taken for no limit.
+pub const no_key_limit: KeyLimit = key_table.no_key_limit
+
 // Returns the bucket that a key's records go in, counting from 0. Give it the `bucket_count()` of
 // the tally or the summary.
 pub fn bucket_of(key: u64, bucket_count: BucketCount) -> Size {
@@ -62,14 +66,13 @@ pub type Tally {
   buckets: List<Bucket>,
   keys: KeyTable?,
   sketch: Sketch?,
-  // The key limit, which stays when the keys are dropped, or 0 for none. With an optional here,
-  // adding takes up to a tenth longer.
-  limit: Count,
+  // The key limit, which stays when the keys are dropped.
+  limit: KeyLimit,
 } where buckets.size >= 1
   // No bucket or key can have more records than the total, so only the total can overflow.
   claim record_count_of(@buckets) == @order.count
   claim if @keys is some(keys) { key_table.record_count(keys.slots) == @order.count }
-  claim if @keys is some(keys) { key_table.is_within(keys.size, KeyLimit.of(@limit)) }
+  claim if @keys is some(keys) { keys.size <= @limit }
   claim every pub method {
     @bucket_count() == (old self).bucket_count()
       and @allowance() == (old self).allowance()
@@ -119,19 +122,20 @@ pub fn Tally.new(
   bucket_count: BucketCount = default_bucket_count,
   tracks_key_order: Bool = true,
   allowance: Allowance = 0,
-  key_limit: KeyLimit? = none,
+  key_limit: KeyLimit = no_key_limit,
 ) -> Tally {
   claim result.describes([])
   claim result.bucket_count() == bucket_count and result.tracks_key_order() == tracks_key_order
   claim result.allowance() == allowance
-  claim result.key_limit() == if tracks_key_order { key_limit } else { none }
+  claim result.key_limit()
+    == if tracks_key_order and key_limit != no_key_limit { key_limit } else { none }
 
   Tally {
     order: Polynomial {},
     buckets: List.filled(bucket_count, Bucket {}),
     keys: if tracks_key_order { KeyTable.new() } else { none },
     sketch: if allowance > 0 { Sketch.new(allowance) } else { none },
-    limit: if tracks_key_order { key_limit else 0 } else { 0 },
+    limit: if tracks_key_order { key_limit } else { no_key_limit },
   }
 }
 
@@ -144,8 +148,11 @@ pub fn Tally.tracks_key_order(self) -> Bool { @keys is not none }
 
 pub fn Tally.allowance(self) -> Allowance { @sketch?.allowance else 0 }
 
-// Returns the limit even once it's passed, but none for a tally that was started without key order.
-pub fn Tally.key_limit(self) -> KeyLimit? { KeyLimit.of(@limit) }
+// Returns the limit even once it's passed, but none for a tally that was started with
+// `no_key_limit`, or without key order.
+pub fn Tally.key_limit(self) -> KeyLimit? {
+  if @limit == no_key_limit { none } else { @limit }
+}
 
 fn Tally.started_with_key_order(self) -> Bool { @keys is not none or @key_limit() is not none }
 
@@ -172,7 +179,7 @@ pub inline fn Tally.add(edit self, record: Record) {
   @order = @order.extended(weight)
   @buckets[at] = @buckets[at].extended(weight)
   if edit @keys is some(keys) {
-    keys.add(record.key, weight, KeyLimit.of(@limit)) catch _ { @keys = none }
+    keys.add(record.key, weight, @limit) catch _ { @keys = none }
   }
 
   if edit @sketch is some(sketch) { sketch.add(Entry { record, copies: 1 }) }
@@ -257,7 +264,7 @@ pub fn Tally.join(edit self, take next: Tally) fails JoinError {
   proof counts_of_joined(old @buckets, next.buckets, @buckets)
   if edit @sketch is some(sketch) and next.sketch is some(next_sketch) { sketch.join(next_sketch) }
   if edit @keys is some(keys) and take next.keys is some(next_keys) {
-    keys.join(next_keys, KeyLimit.of(@limit)) catch _ { @keys = none }
+    keys.join(next_keys, @limit) catch _ { @keys = none }
   } else {
     @keys = none
   }
@@ -336,9 +343,7 @@ pub spec fn Tally.describes(self, stream: [Record]) -> Bool {
   is_order_of(@order, stream)
     and are_buckets_of(@buckets, stream)
     and (if @keys is some(keys) { key_table.are_keys_of(keys.slots, stream) })
-    and (if @started_with_key_order() {
-      @tracks_key_order() == streams.fits_limit(stream, @key_limit())
-    })
+    and (if @started_with_key_order() { @tracks_key_order() == streams.fits_limit(stream, @limit) })
     and if @sketch is some(sketch) { sketch.holds_records(stream) }
 }
 

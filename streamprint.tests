@@ -161,6 +161,13 @@ test "a key limit that's below 1, below the tally's keys, repeated or alone is r
   expect Tally.decode(with_checksum(bytes.encode(2), tally_seed)) fails Unreadable {}
 }
 
+test "a tally that was saved with a limit of 2^63 - 1 opens with none, and still joins its like" {
+  var tally = decode_limited_tally([Int.max_value()])
+  expect tally.key_limit() is none
+  tally.join(Tally.new(3, key_limit: Int.max_value()))
+  expect tally.tracks_key_order() and tally.record_count() == 2
+}
+
 // These numbers were worked out from the formulas, with big integers in another language. If this
 // test has to change, summaries that were saved earlier will show differences that aren't real.
 test "the fingerprints never change" {

@@ -62,9 +62,7 @@ pub spec fn distinct_keys(stream: [Record]) -> Int {
   distinct_keys(earlier) + if of_key(earlier, last.key).is_empty() { 1 } else { 0 }
 }
 
-pub spec fn fits_limit(stream: [Record], limit: Int?) -> Bool {
-  if limit is some(most) { distinct_keys(stream) <= most }
-}
+pub spec fn fits_limit(stream: [Record], limit: Int) -> Bool { distinct_keys(stream) <= limit }
 
 // Whether two streams differ at most in how their keys are interleaved.
 pub spec fn is_interleaving(a: [Record], b: [Record]) -> Bool {

@@ -1,13 +1,13 @@
 // A limit of a million keys should keep the whole program under 200 MB, however many keys come.
 
-import streamprint { KeyLimit, Record, Tally }
+import streamprint { KeyLimit, Record, Tally, no_key_limit }
 import ./memory
 
 const key_limit = 1_000_000
 
 data WrongAnswer {}
 
-fn tally_of(key_count: Int, tracks_key_order: Bool, limit: KeyLimit?) -> Tally {
+fn tally_of(key_count: Int, tracks_key_order: Bool, limit: KeyLimit) -> Tally {
   var tally = Tally.new(256, tracks_key_order, 10, limit)
   for n in 0..key_count { tally.add(Record { key: u64(n), hash: u64(n) }) }
   tally
@@ -15,7 +15,7 @@ fn tally_of(key_count: Int, tracks_key_order: Bool, limit: KeyLimit?) -> Tally {
 
 fn main() {
   limited = tally_of(50_000_000, true, key_limit).summary()
-  if limited.encode() != tally_of(50_000_000, false, none).summary().encode() {
+  if limited.encode() != tally_of(50_000_000, false, no_key_limit).summary().encode() {
     fail WrongAnswer {}
   }
 

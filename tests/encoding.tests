@@ -1,10 +1,12 @@
-import streamprint { Allowance, Comparison, KeyLimit, Record, Summary, Surplus, Tally, Unreadable }
+import streamprint {
+  Allowance, Comparison, KeyLimit, Record, Summary, Surplus, Tally, Unreadable, no_key_limit,
+}
 
 fn tally_of(
   stream: [Record],
   tracks_key_order: Bool = true,
   allowance: Allowance = 0,
-  key_limit: KeyLimit? = none,
+  key_limit: KeyLimit = no_key_limit,
 ) -> Tally {
   var tally = Tally.new(2, tracks_key_order, allowance, key_limit)
   tally.add_all(stream)
@@ -63,7 +65,7 @@ fn damaged_copies(encoded: [u8]) -> List<List<u8>> {
 }
 
 test "damage on the way is refused, and not reported as a difference" {
-  tally = tally_of(sample(), allowance: each(0, 1), key_limit: each(none, some(3)))
+  tally = tally_of(sample(), allowance: each(0, 1), key_limit: each(no_key_limit, 3))
   for encoded in damaged_copies(tally.encode()) { expect Tally.decode(encoded) fails Unreadable {} }
   for encoded in damaged_copies(tally.summary().encode()) {
     expect Summary.decode(encoded) fails Unreadable {}
@@ -71,7 +73,7 @@ test "damage on the way is refused, and not reported as a difference" {
 }
 
 test "a tally isn't read as a summary, or a summary as a tally" {
-  tally = tally_of(sample(), each(false, true), each(0, 1), each(none, some(3)))
+  tally = tally_of(sample(), each(false, true), each(0, 1), each(no_key_limit, 3))
   expect Summary.decode(tally.encode()) fails Unreadable {}
   expect Tally.decode(tally.summary().encode()) fails Unreadable {}
 }
@@ -114,6 +116,13 @@ test "without a key limit, the bytes are those of the version before limits" {
   expect Tally.decode(each(first_tally, sketched_tally)).key_limit() is none
 }
 
+test "a program can choose between a limit and none as it runs" {
+  is_limited = each(false, true)
+  tally = tally_of(sample(), key_limit: if is_limited { 2 } else { no_key_limit })
+  expect tally.tracks_key_order() == not is_limited
+  expect (tally.encode() == first_tally) == not is_limited
+}
+
 test "a key limit is saved as a number, ahead of the bytes that there would be without it" {
   allowance = each(0, 1)
   plain = tally_of(sample(), allowance: allowance).encode()
@@ -121,9 +130,9 @@ test "a key limit is saved as a number, ahead of the bytes that there would be w
   expect limited[..limited.size - 8] == concat([[u8(25), 44, 1], plain[..plain.size - 8]])
 }
 
-test "any key limit arrives as it was sent" (key_limit: KeyLimit?) {
-  sent =
-    tally_of(sample(), allowance: each(0, 1), key_limit: each(key_limit, some(Int.max_value())))
+test "any key limit arrives as it was sent" (key_limit: KeyLimit) {
+  limit = each(key_limit, no_key_limit - 1, no_key_limit)
+  sent = tally_of(sample(), allowance: each(0, 1), key_limit: limit)
   received = Tally.decode(sent.encode())
   expect received.key_limit() == sent.key_limit() and received.summary() == sent.summary()
 }

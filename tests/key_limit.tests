@@ -1,9 +1,9 @@
 // What a key limit does, in the cases that it was asked for with, and where it meets a join.
 
-import streamprint { KeyLimit, Record, Surplus, Tally, compare }
+import streamprint { KeyLimit, Record, Surplus, Tally, compare, no_key_limit }
 
 fn tally_of(pairs: [(u64, u64)], key_limit: KeyLimit?, tracks_key_order: Bool = true) -> Tally {
-  var tally = Tally.new(256, tracks_key_order, 10, key_limit)
+  var tally = Tally.new(256, tracks_key_order, 10, key_limit else no_key_limit)
   tally.add_all(pairs.map(((key, hash)) => Record { key, hash }))
   tally
 }
@@ -16,8 +16,19 @@ const swapped: List<(u64, u64)> = [(1, 11), (1, 10), (2, 20), (3, 30)]
 test "a key limit is 1 or more, and there's none by default" {
   expect KeyLimit.of(0) is none and KeyLimit.of(-1) is none
   expect Tally.new().key_limit() is none
-  limit = each(1, Int.max_value())
+  limit = each(1, Int.max_value() - 1)
   expect Tally.new(key_limit: limit).key_limit() == limit
+}
+
+test "the largest limit counts as none, and leaves no trace in the bytes" {
+  records = [u64(1), 2, 3].map(key => Record { key, hash: 10 * key })
+  var limited = Tally.new(key_limit: 2), plain = Tally.new()
+  var unlimited = Tally.new(key_limit: each(no_key_limit, Int.max_value()))
+  limited.add_all(records)
+  plain.add_all(records)
+  unlimited.add_all(records)
+  expect not limited.tracks_key_order() and unlimited.tracks_key_order()
+  expect unlimited.key_limit() is none and unlimited.encode() == plain.encode()
 }
 
 test "at its limit, a tally has the summary that it would have with none" {

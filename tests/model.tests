@@ -1,7 +1,9 @@
 // Checks comparisons against a model that keeps both streams whole. All that the model takes from
 // the package is which bucket a key is in.
 
-import streamprint { Allowance, Comparison, Finding, KeyLimit, Record, Summary, Surplus, Tally }
+import streamprint {
+  Allowance, Comparison, Finding, KeyLimit, Record, Summary, Surplus, Tally, no_key_limit,
+}
 
 fn sorted(stream: [Record]) -> List<Record> {
   stream.sorted_by(record => (record.key, record.hash))
@@ -160,9 +162,9 @@ fn is_within_limit(stream: [Record], key_limit: KeyLimit?) -> Bool {
 // Sends every chunk as bytes, and joins the chunks from the last to the first or the other way.
 fn limited_tally(stream: [Record], key_limit: KeyLimit?, chunk_size: Int, backward: Bool) -> Tally {
   chunks = stream.chunks(chunk_size).map(chunk => copy chunk)
-  var whole = Tally.new(3, true, ample, key_limit)
+  var whole = Tally.new(3, true, ample, key_limit else no_key_limit)
   for chunk in if backward { chunks.reversed() } else { chunks } {
-    var tally = Tally.new(3, true, ample, key_limit)
+    var tally = Tally.new(3, true, ample, key_limit else no_key_limit)
     tally.add_all(chunk)
     expect tally.tracks_key_order() == is_within_limit(chunk, key_limit)
 
