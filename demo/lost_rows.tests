@@ -48,6 +48,19 @@ test "rows come in their own side's order, and the earliest of identical ones ar
   expect advice([b], [b, a, b]) == ["remove: b", "remove: a"]
 }
 
+test "with too many lost rows to name, the buckets are all that's offered" {
+  source = List.filled_by(100_000, n => Row { id: u64(n), text: "order {n}" })
+  comparison = streamprint.compare(summarize(source), summarize([]))
+  expect comparison.records == :gave_up and comparison.keys == :gave_up
+  expect advice(source, []) == ["check the buckets of the findings instead"]
+}
+
+test "an extra row is removed once, though another id has the same text" {
+  (kept, extra) = (Row { id: 1, text: "x" }, Row { id: 2, text: "x" })
+  expect streamprint.compare(summarize([kept]), summarize([kept, extra])).keys == :probably([2])
+  expect advice([kept], [kept, extra]) == ["remove: x"]
+}
+
 // Few values, so that rows often repeat and share an id. A row can be told from its text.
 type Small = u8 where it < 3
 

@@ -85,3 +85,16 @@ test "summaries with different buckets aren't compared" {
     second: 8,
   }
 }
+
+test "the buckets that aren't shown are counted without a comma, and a list's entries with one" {
+  many = List.filled_by(20_000, n => (u64(n), u64(n)))
+  text = "{compared(many, [], Tally.new(bucket_count: 1024, allowance: 20_000))}"
+  lines = text.lines()
+  expect lines.size == 25
+  expect lines[0] == "contents differ in buckets 0, 1, 2, 3, 4, 5, 6, 7, 8, 9 and 1014 more"
+  expect lines[1] == "records, probably:" and lines[12] == "  and 19,990 more"
+  expect lines[13] == "keys, probably:" and lines[24] == "  and 19,990 more"
+  for n in 0..10 {
+    expect lines[2 + n] == "  ({n}, {n}): the first has 1 more" and lines[14 + n] == "  {n}"
+  }
+}

@@ -183,3 +183,40 @@ test "a tally that was started without key order only joins one that has passed 
   expect tally.encode() == untracked(ordered + swapped).encode()
   expect past.summary() == tally.summary() and past.key_limit() == 2
 }
+
+test "a join keeps the settings of the tally that's joined into, so its grouping can matter" {
+  past = tally_of([(1, 10), (2, 20), (3, 30)], 2)
+  (plain, within) = (untracked([(4, 40)]), tally_of([(5, 50)], 2))
+
+  var tally = copy past
+  tally.join(plain)
+  tally.join(within)
+  expect tally.record_count() == 5 and not tally.tracks_key_order() and tally.key_limit() == 2
+
+  tally = plain
+  tally.join(past)
+  expect tally.record_count() == 4 and tally.key_limit() is none
+  expect tally.join(within) fails :different_key_tracking
+}
+
+test "a tally that passed its limit joins as before once it's been sent as bytes" {
+  var past = Tally.decode(tally_of([(1, 10), (2, 20), (3, 30)], 2).encode())
+  expect past.join(tally_of([], Int.max_value())) fails :different_key_limits(2, none)
+
+  var tally = tally_of([(1, 11)], 2)
+  tally.join(past)
+  expect tally.record_count() == 4 and not tally.tracks_key_order() and tally.key_limit() == 2
+}
+
+fn half_full(key_limit: KeyLimit) -> Tally {
+  var tally = tally_of([(1, 10)], key_limit)
+  for _ in 0..62 { tally.join(tally) }
+  tally
+}
+
+test "a join reports the key limits before too many records" {
+  var tally = half_full(key_limit: 5)
+  expect tally.join(half_full(key_limit: 6)) fails :different_key_limits(5, 6)
+  expect tally.join(half_full(key_limit: 5)) fails :too_many_records
+  expect tally.record_count() == 1 << 62
+}

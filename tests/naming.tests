@@ -113,3 +113,28 @@ test "nothing is kept unless both sides have the same allowance" {
     expect "{comparison}" == "contents differ in bucket {streamprint.bucket_of(2, 256)}"
   }
 }
+
+test "a list that gave up by chance can do so at twice the allowance, and not at ten times" {
+  allowance = each(1000, 2000, 10_000)
+  (a, b) = (u64(1_247_790), u64(3_644_944))
+  comparison = compared([(a, a), (b, b)], [], Tally.new(allowance: allowance))
+  expect comparison.contents == :differs([158, 163]) and comparison.keys == :probably([a, b])
+  expect comparison.records
+    == if allowance == 10_000 {
+      :probably([surplus(a, a, :first), surplus(b, b, :first)])
+    } else {
+      :gave_up
+    }
+}
+
+test "the text names records and no keys if a side has no key order" {
+  first = tally_of([(1, 10), (1, 10), (2, 20)], Tally.new(tracks_key_order: false, allowance: 10))
+  second = tally_of([(1, 10), (2, 21)], Tally.new(allowance: 10))
+  expect "{compare(first.summary(), second.summary())}" == """
+    contents differ in buckets 53, 144
+    records, probably:
+      (1, 10): the first has 1 more
+      (2, 20): the first has 1 more
+      (2, 21): the second has 1 more
+    """
+}
