@@ -34,8 +34,13 @@ const summary_seed: u64 = 2
 pub fn Tally.encode(self) -> List<u8> {
   claim @is_encoded_as(result)
 
-  saved = SavedTally { order: @order, buckets: @buckets, keys: @keys.map(table => table.entries()) }
-  with_checksum(tally_body(@key_limit(), saved, @sketch), tally_seed)
+  saved = SavedTally {
+    order: @order,
+    buckets: @buckets,
+    keys: @keys.table().map(table => table.entries()),
+  }
+
+  with_checksum(tally_body(@keys.limit(), saved, @sketch), tally_seed)
 }
 
 pub fn Tally.decode(encoded: [u8]) -> Tally fails Unreadable {
@@ -45,13 +50,10 @@ pub fn Tally.decode(encoded: [u8]) -> Tally fails Unreadable {
 
   claim if succeeds { has_checksum(encoded, tally_seed) }
 
-  (saved_limit, saved, sketch) = tally_parts(checked(encoded, tally_seed))
+  (limit, saved, sketch) = tally_parts(checked(encoded, tally_seed))
   if not buckets_add_up(saved.buckets, saved.order) { fail Unreadable {} }
 
-  limit = saved_limit else no_key_limit
-  keys: KeyTable? = if saved.keys is some(slots) { table_of(slots, saved.order) } else { none }
-  if keys is some(table) and table.size > limit { fail Unreadable {} }
-  Tally { order: saved.order, buckets: saved.buckets, keys, sketch, limit }
+  Tally { order: saved.order, buckets: saved.buckets, keys: saved.key_tracking(limit), sketch }
 }
 
 pub fn Summary.encode(self) -> List<u8> {
@@ -117,16 +119,16 @@ fn parts_of<First: Bytes<Anywhere>, Second: Bytes<Anywhere>>(body: [u8]) -> (Fir
   (first, second)
 }
 
-fn tally_body(limit: KeyLimit?, saved: SavedTally, sketch: Sketch?) -> List<u8> {
+fn tally_body(limit: KeyLimit, saved: SavedTally, sketch: Sketch?) -> List<u8> {
   claim is_tally_body(result, limit, saved, sketch)
 
   rest = body_of(saved, sketch)
-  most = limit else return rest
-  var body = bytes.encode(most)
+  if limit == no_key_limit { return rest }
+  var body = bytes.encode(limit)
   spec cut = body.size
   body.extend(rest)
   prove cut < body.size
-    and bytes.spells(body[..cut], most)
+    and bytes.spells(body[..cut], limit)
     and is_body_of(body[cut..], saved, sketch)
   body
 }
@@ -134,8 +136,8 @@ fn tally_body(limit: KeyLimit?, saved: SavedTally, sketch: Sketch?) -> List<u8> 
 // In Stet's format, a number's first byte is below this, and a record's isn't.
 const first_record_byte: u8 = 128
 
-fn tally_parts(body: [u8]) -> (KeyLimit?, SavedTally, Sketch?) fails Unreadable {
-  claim every limit: KeyLimit? {
+fn tally_parts(body: [u8]) -> (KeyLimit, SavedTally, Sketch?) fails Unreadable {
+  claim every limit: KeyLimit {
     every saved: SavedTally {
       every sketch: Sketch? {
         if is_tally_body(body, limit, saved, sketch) {
@@ -145,7 +147,7 @@ fn tally_parts(body: [u8]) -> (KeyLimit?, SavedTally, Sketch?) fails Unreadable 
     }
   }
 
-  var at = 0, limit: KeyLimit? = none
+  var at = 0, limit: KeyLimit = no_key_limit
   if body.first() is some(first) and first < first_record_byte {
     limit = bytes.try_decode_at<KeyLimit>(body, edit at) else fail Unreadable {}
   }
@@ -179,9 +181,14 @@ fn buckets_add_up(buckets: [Bucket], whole: Polynomial) -> Bool {
   buckets.size >= 1 and buckets.sum(bucket => i128(bucket.order.count)) == whole.count
 }
 
-fn table_of(slots: [Slot], whole: Polynomial) -> KeyTable fails Unreadable {
-  if slots.sum(slot => i128(slot.order.count)) != whole.count { fail Unreadable {} }
-  KeyTable.of_entries(slots) else fail Unreadable {}
+// The state isn't saved, since it follows from whether there are keys and a limit.
+fn SavedTally.key_tracking(self, limit: KeyLimit) -> KeyTracking fails Unreadable {
+  slots = @keys else return if limit == no_key_limit { :never_tracked } else { :past_limit(limit) }
+  if slots.sum(slot => i128(slot.order.count)) != @order.count { fail Unreadable {} }
+
+  table = KeyTable.of_entries(slots) else fail Unreadable {}
+  if table.size > limit { fail Unreadable {} }
+  :tracking(table, limit)
 }
 
 // The claims above are written in terms of these definitions, which are never compiled.
@@ -189,7 +196,8 @@ fn table_of(slots: [Slot], whole: Polynomial) -> KeyTable fails Unreadable {
 // Whether these are bytes that `encode` could return for this tally.
 pub spec fn Tally.is_encoded_as(self, encoded: [u8]) -> Bool {
   has_checksum(encoded, tally_seed) and any saved: SavedTally {
-    is_tally_body(encoded[..encoded.size - 8], @key_limit(), saved, @sketch) and saved.is_from(self)
+    is_tally_body(encoded[..encoded.size - 8], @keys.limit(), saved, @sketch)
+      and saved.is_from(self)
   }
 }
 
@@ -204,17 +212,17 @@ pub spec fn Tally.has_fingerprints_of(self, other: Tally) -> Bool {
   @order == other.order
     and @buckets == other.buckets
     and @sketch == other.sketch
-    and @limit == other.limit
-    and (@keys is none) == (other.keys is none)
-    and if @keys is some(keys) and other.keys is some(other_keys) {
-      key_table.has_same_orders(keys.slots, other_keys.slots)
+    and @keys.limit() == other.keys.limit()
+    and @tracks_key_order() == other.tracks_key_order()
+    and if @keys is :tracking(table, _) and other.keys is :tracking(other_table, _) {
+      key_table.has_same_orders(table.slots, other_table.slots)
     }
 }
 
-spec fn is_tally_body(body: [u8], limit: KeyLimit?, saved: SavedTally, sketch: Sketch?) -> Bool {
-  most = limit else return is_body_of(body, saved, sketch)
+spec fn is_tally_body(body: [u8], limit: KeyLimit, saved: SavedTally, sketch: Sketch?) -> Bool {
+  if limit == no_key_limit { return is_body_of(body, saved, sketch) }
   any cut in 0..body.size {
-    bytes.spells(body[..cut], most) and is_body_of(body[cut..], saved, sketch)
+    bytes.spells(body[..cut], limit) and is_body_of(body[cut..], saved, sketch)
   }
 }
 
@@ -237,8 +245,8 @@ spec fn has_checksum(encoded: [u8], seed: u64) -> Bool {
 spec fn SavedTally.is_from(self, tally: Tally) -> Bool {
   @order == tally.order
     and @buckets == tally.buckets
-    and (@keys is none) == (tally.keys is none)
-    and if @keys is some(entries) and tally.keys is some(table) {
+    and (@keys is not none) == tally.tracks_key_order()
+    and if @keys is some(entries) and tally.keys is :tracking(table, _) {
       key_table.are_entries_of(entries, table.slots)
     }
 }

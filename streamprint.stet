@@ -18,6 +18,7 @@ part proofs/naming
 part proofs/same_lists
 
 import ./key_table { KeyTable }
+import ./key_tracking { KeyTracking }
 import ./polynomial { Count, Polynomial }
 import ./record as records
 import ./residue { Residue, modulus }
@@ -60,19 +61,27 @@ fn Bucket.joined(self, next: Bucket) -> Bucket {
   Bucket { contents: residue.add(@contents, next.contents), order: @order.joined(next.order) }
 }
 
+inline fn joined_buckets(first: [Bucket], second: [Bucket]) -> List<Bucket> {
+  proved require first.size == second.size
+  proved require record_count_of(first) + record_count_of(second) <= Int.max_value()
+  claim result.size == first.size
+  claim every at in 0..first.size { result[at].is_join(first[at], second[at]) }
+  claim record_count_of(result) == record_count_of(first) + record_count_of(second)
+
+  // A user's project proves this again with a shorter search, so it's spelled out.
+  proof counts_can_be_added(first, second)
+  both = List.filled_by(first.size, at => first[at].joined(second[at]))
+  proof counts_of_joined(first, second, both)
+  both
+}
+
 // The running fingerprints of a stream, or of one chunk of it.
-pub type Tally {
-  order: Polynomial,
-  buckets: List<Bucket>,
-  keys: KeyTable?,
-  sketch: Sketch?,
-  // The key limit, which stays when the keys are dropped.
-  limit: KeyLimit,
-} where buckets.size >= 1
+pub type Tally { order: Polynomial, buckets: List<Bucket>, keys: KeyTracking, sketch: Sketch? }
+  where buckets.size >= 1
   // No bucket or key can have more records than the total, so only the total can overflow.
   claim record_count_of(@buckets) == @order.count
-  claim if @keys is some(keys) { key_table.record_count(keys.slots) == @order.count }
-  claim if @keys is some(keys) { keys.size <= @limit }
+  claim if @keys is :tracking(_, _) { @keys.tracked_count() == @order.count }
+  claim @keys.is_sound()
   claim every pub method {
     @bucket_count() == (old self).bucket_count()
       and @allowance() == (old self).allowance()
@@ -133,9 +142,8 @@ pub fn Tally.new(
   Tally {
     order: Polynomial {},
     buckets: List.filled(bucket_count, Bucket {}),
-    keys: if tracks_key_order { KeyTable.new() } else { none },
+    keys: if tracks_key_order { :tracking(KeyTable.new(), key_limit) } else { :never_tracked },
     sketch: if allowance > 0 { Sketch.new(allowance) } else { none },
-    limit: if tracks_key_order { key_limit } else { no_key_limit },
   }
 }
 
@@ -144,17 +152,15 @@ pub fn Tally.record_count(self) -> Int { @order.count }
 pub fn Tally.bucket_count(self) -> BucketCount { @buckets.size }
 
 // Returns false once the tally has passed its key limit.
-pub fn Tally.tracks_key_order(self) -> Bool { @keys is not none }
+pub fn Tally.tracks_key_order(self) -> Bool { @keys is :tracking(_, _) }
 
 pub fn Tally.allowance(self) -> Allowance { @sketch?.allowance else 0 }
 
 // Returns the limit even once it's passed, but none for a tally that was started with
 // `no_key_limit`, or without key order.
 pub fn Tally.key_limit(self) -> KeyLimit? {
-  if @limit == no_key_limit { none } else { @limit }
+  if @keys.limit() == no_key_limit { none } else { @keys.limit() }
 }
-
-fn Tally.started_with_key_order(self) -> Bool { @keys is not none or @key_limit() is not none }
 
 // Adds the stream's next record. Only repeated joins can leave a tally too full for that.
 pub inline fn Tally.add(edit self, record: Record) {
@@ -164,11 +170,6 @@ pub inline fn Tally.add(edit self, record: Record) {
     if (old self).describes(stream.records) { @describes(stream.records + [record]) }
   } by {
     buckets_of_extended(old @buckets, @buckets, stream.records, record)
-    if (old @keys) is some(before) { key_table.size_of_stream(before.slots, stream.records) }
-    if (old @keys) is some(before) and @keys is some(after) {
-      key_table.keys_of_extended(before.slots, after.slots, stream.records, record)
-    }
-
     if (old @sketch) is some(before) and @sketch is some(after) {
       sketches.records_of_extended(before, after, stream.records, record)
     }
@@ -178,10 +179,7 @@ pub inline fn Tally.add(edit self, record: Record) {
   at = records.bucket_of(record.key, @buckets.size)
   @order = @order.extended(weight)
   @buckets[at] = @buckets[at].extended(weight)
-  if edit @keys is some(keys) {
-    keys.add(record.key, weight, @limit) catch _ { @keys = none }
-  }
-
+  @keys.add(record, weight)
   if edit @sketch is some(sketch) { sketch.add(Entry { record, copies: 1 }) }
 }
 
@@ -201,7 +199,10 @@ pub fn Tally.add_all(edit self, batch: [Record]) {
       if (old self).describes(stream.records) { @describes(stream.records + batch[..at]) }
     }
 
-    if @keys is some(keys) and batch.get(at + lookahead) is some(later) { keys.prefetch(later.key) }
+    if @keys is :tracking(table, _) and batch.get(at + lookahead) is some(later) {
+      table.prefetch(later.key)
+    }
+
     @add(record)
 
     prove every stream: Stream {
@@ -224,12 +225,8 @@ pub fn Tally.join(edit self, take next: Tally) fails JoinError {
 
   claim fails
     == (old @buckets.size != later.buckets.size
-      or ((old self).tracks_key_order() and not later.started_with_key_order())
-      or (later.tracks_key_order() and not (old self).started_with_key_order())
+      or not (old @keys).may_join(later.keys)
       or (old self).allowance() != later.allowance()
-      or ((old self).started_with_key_order()
-        and later.started_with_key_order()
-        and (old self).key_limit() != later.key_limit())
       or old @order.count + later.order.count > Int.max_value())
   claim if fails { identical(self, old self) }
   claim every a: Stream {
@@ -238,55 +235,39 @@ pub fn Tally.join(edit self, take next: Tally) fails JoinError {
         @describes(a.records + b.records)
       }
     }
-  }
-
-  if @buckets.size != next.buckets.size { fail :different_bucket_counts }
-
-  // A tally that has passed its limit still joins those that were started as it was, or else a join
-  // could fail just because of where the stream was cut.
-  started_alike = @started_with_key_order() == next.started_with_key_order()
-  if not started_alike and @tracks_key_order() != next.tracks_key_order() {
-    fail :different_key_tracking
-  }
-
-  if @allowance() != next.allowance() { fail :different_allowances(@allowance(), next.allowance()) }
-  if started_alike and @limit != next.limit {
-    fail :different_key_limits(@key_limit(), next.key_limit())
-  }
-
-  if @order.count.checked_add(next.order.count) is none { fail :too_many_records }
-
-  @order = @order.joined(next.order)
-
-  // A user's project proves this again with a shorter search, so it's spelled out.
-  proof counts_can_be_added(@buckets, next.buckets)
-  @buckets = List.filled_by(@buckets.size, at => @buckets[at].joined(next.buckets[at]))
-  proof counts_of_joined(old @buckets, next.buckets, @buckets)
-  if edit @sketch is some(sketch) and next.sketch is some(next_sketch) { sketch.join(next_sketch) }
-  if edit @keys is some(keys) and take next.keys is some(next_keys) {
-    keys.join(next_keys, @limit) catch _ { @keys = none }
-  } else {
-    @keys = none
-  }
-
-  prove every a: Stream {
-    every b: Stream {
-      if (old self).describes(a.records) and later.describes(b.records) {
-        @describes(a.records + b.records)
+  } by {
+    if succeeds and (old self).describes(a.records) and later.describes(b.records) {
+      streams.order_of_joined(old @order, later.order, @order, a.records, b.records)
+      buckets_of_joined(old @buckets, later.buckets, @buckets, a.records, b.records)
+      if (old @sketch) is some(first) and later.sketch is some(second) and @sketch is some(both) {
+        sketches.records_of_joined(first, second, both, a.records, b.records)
       }
     }
-  } by {
-    streams.order_of_joined(old @order, later.order, @order, a.records, b.records)
-    buckets_of_joined(old @buckets, later.buckets, @buckets, a.records, b.records)
-    streams.distinct_keys_of_join(a.records, b.records)
-    if (old @keys) is some(first) and later.keys is some(second) and @keys is some(both) {
-      key_table.keys_of_joined(first.slots, second.slots, both.slots, a.records, b.records)
-    }
-
-    if (old @sketch) is some(first) and later.sketch is some(second) and @sketch is some(both) {
-      sketches.records_of_joined(first, second, both, a.records, b.records)
-    }
   }
+
+  if @refusal_of(next) is some(reason) { fail reason }
+
+  @order = @order.joined(next.order)
+  @buckets = joined_buckets(@buckets, next.buckets)
+  if edit @sketch is some(sketch) and next.sketch is some(next_sketch) { sketch.join(next_sketch) }
+  @keys.join(take next.keys)
+}
+
+// Returns the first reason that the next tally can't be joined to this one, if there is any.
+fn Tally.refusal_of(self, next: Tally) -> JoinError? {
+  clash = @keys.clash_with(next.keys)
+  if @buckets.size != next.buckets.size { return :different_bucket_counts }
+  if clash is some(:only_one_tracks) { return :different_key_tracking }
+  if @allowance() != next.allowance() {
+    return :different_allowances(@allowance(), next.allowance())
+  }
+
+  if clash is some(:different_limits) {
+    return :different_key_limits(@key_limit(), next.key_limit())
+  }
+
+  if @order.count.checked_add(next.order.count) is none { return :too_many_records }
+  none
 }
 
 // What a summary keeps if it has an allowance.
@@ -317,10 +298,10 @@ pub fn Tally.summary(self) -> Summary {
   Summary {
     order: @order,
     buckets: @buckets,
-    key_order: @keys.map(keys => keys.bucket_sums(@buckets.size)),
+    key_order: @keys.table().map(table => table.bucket_sums(@buckets.size)),
     sketches: @sketch.map(sketch => Sketches {
       records: sketch,
-      keys: @keys.map(keys => keys.sketch(sketch.allowance)),
+      keys: @keys.table().map(table => table.sketch(sketch.allowance)),
     }),
   }
 }
@@ -342,8 +323,7 @@ pub type Stream = streams.Stream
 pub spec fn Tally.describes(self, stream: [Record]) -> Bool {
   is_order_of(@order, stream)
     and are_buckets_of(@buckets, stream)
-    and (if @keys is some(keys) { key_table.are_keys_of(keys.slots, stream) })
-    and (if @started_with_key_order() { @tracks_key_order() == streams.fits_limit(stream, @limit) })
+    and @keys.describes(stream)
     and if @sketch is some(sketch) { sketch.holds_records(stream) }
 }
 
