@@ -91,7 +91,7 @@ pub fn KeyTable.get(self, key: u64) -> Polynomial {
 }
 
 // Adds a key's next record. A key that's one too many fails before the table can grow for it.
-pub inline fn KeyTable.add(edit self, key: u64, weight: Residue, limit: KeyLimit = no_key_limit)
+pub inline fn KeyTable.add(edit self, key: u64, weight: Residue, limit: KeyLimit)
     fails TooManyKeys {
   spec is_new_key = lookup(old @slots, key).count == 0
 
@@ -127,8 +127,7 @@ pub inline fn KeyTable.add(edit self, key: u64, weight: Residue, limit: KeyLimit
 //
 // If the two have too many keys between them, this fails without growing, and may be left holding
 // either one's keys.
-pub fn KeyTable.join(edit self, take next: KeyTable, limit: KeyLimit = no_key_limit)
-    fails TooManyKeys {
+pub fn KeyTable.join(edit self, take next: KeyTable, limit: KeyLimit) fails TooManyKeys {
   proved require record_count(@slots) + record_count(next.slots) <= Int.max_value()
   claim if succeeds {
     record_count(@slots) == record_count(old @slots) + record_count(old next.slots)

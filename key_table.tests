@@ -16,17 +16,17 @@ test "it behaves like a Map" (steps: List<Step>, other_key: u64) {
   for step in steps {
     match step {
       :add(key, weight) => {
-        table.add(key, weight)
+        table.add(key, weight, no_key_limit)
         add_to_model(edit model, key, weight)
       }
       :join(chunk) => {
         var next = KeyTable.new()
         for (key, weight) in chunk {
-          next.add(key, weight)
+          next.add(key, weight, no_key_limit)
           add_to_model(edit model, key, weight)
         }
 
-        table.join(next)
+        table.join(next, no_key_limit)
       }
     }
 
@@ -39,7 +39,7 @@ test "keys that all start at the last slot wrap around, and survive growth" {
   var table = KeyTable.new(), model = Map<u64, Polynomial>()
   for n in 0..10_000 {
     if home(u64(n), 256) != 255 { continue }
-    table.add(u64(n), 7)
+    table.add(u64(n), 7, no_key_limit)
     add_to_model(edit model, u64(n), 7)
     table.expect_to_hold(model)
   }
@@ -49,18 +49,18 @@ test "keys that all start at the last slot wrap around, and survive growth" {
 
 test "joining the same keys again takes no more room" {
   var table = KeyTable.new(), chunk = KeyTable.new()
-  for n in 0..1024 { chunk.add(u64(n), 7) }
-  for _ in 0..3 { table.join(chunk) }
+  for n in 0..1024 { chunk.add(u64(n), 7, no_key_limit) }
+  for _ in 0..3 { table.join(chunk, no_key_limit) }
   expect table.size == 1024 and table.slots.size == chunk.slots.size
 }
 
 test "a join leaves the table as large as adding the keys would" {
   (own, joined) = (each(0, 8, 100), each(1, 8, 9, 1000))
   var table = KeyTable.new(), chunk = KeyTable.new(), expected = KeyTable.new()
-  for n in 0..own { table.add(u64(n), 7) }
-  for n in own..own + joined { chunk.add(u64(n), 7) }
-  for n in 0..own + joined { expected.add(u64(n), 7) }
-  table.join(chunk)
+  for n in 0..own { table.add(u64(n), 7, no_key_limit) }
+  for n in own..own + joined { chunk.add(u64(n), 7, no_key_limit) }
+  for n in 0..own + joined { expected.add(u64(n), 7, no_key_limit) }
+  table.join(chunk, no_key_limit)
   expect table.size == own + joined and table.slots.size == expected.slots.size
 }
 
@@ -68,7 +68,7 @@ test "a join leaves the table as large as adding the keys would" {
 test "a table doesn't grow for keys that are past its limit" {
   var table = KeyTable.new(), chunk = KeyTable.new()
   for n in 0..64 { table.add(u64(n), 7, 64) }
-  chunk.add(64, 7)
+  chunk.add(64, 7, 64)
   expect table.add(64, 7, 64) fails TooManyKeys {}
   expect table.join(chunk, 64) fails TooManyKeys {}
   expect table.slots.size == 128
@@ -78,7 +78,7 @@ test "a table doesn't grow for keys that are past its limit" {
 test "a table has from two to four slots for each key" {
   var table = KeyTable.new()
   for n in 0..5000 {
-    table.add(u64(n), 7)
+    table.add(u64(n), 7, no_key_limit)
     expect 2 * table.size <= table.slots.size <= max(4 * table.size, 16)
   }
 }
@@ -101,7 +101,7 @@ test "keys that follow a pattern, or all share a bucket, don't pile up" {
   bucket_count = each(1, 16)
   var table = KeyTable.new(), key: u64 = 0
   while table.size < 2048 {
-    if records.bucket_of(key, bucket_count) == 0 { table.add(key, 7) }
+    if records.bucket_of(key, bucket_count) == 0 { table.add(key, 7, no_key_limit) }
     key += stride
   }
 
