@@ -4,6 +4,7 @@
 import parallel
 import splitmix
 import streamprint { Comparison, Finding, Record, Tally }
+import ../test/helpers { WrongAnswer }
 
 const batch_size = 4096
 const worker_count = 4
@@ -26,8 +27,6 @@ fn Stream.tally(self, from: Int, to: Int, tracks_key_order: Bool) -> Tally {
 
   tally
 }
-
-pub data WrongAnswer {}
 
 pub fn run(size: Int, key_count: u64, tracks_key_order: Bool) {
   Console.print(
@@ -53,5 +52,5 @@ pub fn run(size: Int, key_count: u64, tracks_key_order: Bool) {
   order: Finding = :differs([streamprint.bucket_of(0, source.bucket_count())])
   key_order: Finding? = if tracks_key_order { order } else { none }
   expected = Comparison { contents: :probably_same, key_order, order }
-  if comparison != expected { fail WrongAnswer {} }
+  if comparison != expected { fail WrongAnswer { about: "{comparison}" } }
 }

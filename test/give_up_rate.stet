@@ -4,8 +4,8 @@
 import parallel
 import splitmix
 import streamprint { Allowance, Listing, Record, Tally }
+import ./helpers { WrongAnswer }
 
-data WrongAnswer {}
 data TooOften {}
 data BadArgument {}
 
@@ -26,7 +26,7 @@ fn gave_up<Item>(listing: Listing<Item>, expected_size: Int) -> Bool fails Wrong
   match listing {
     :probably(items) if items.size == expected_size => false
     :gave_up => true
-    else => fail WrongAnswer {}
+    else => fail WrongAnswer { about: "a list of {expected_size}" }
   }
 }
 
@@ -34,7 +34,7 @@ fn gave_up<Item>(listing: Listing<Item>, expected_size: Int) -> Bool fails Wrong
 fn count_give_ups(pattern: Pattern, allowance: Allowance, comparisons: Int) -> Int {
   var count = 0
   for round in 0..comparisons {
-    var sides = [Tally.new(1, true, allowance), Tally.new(1, true, allowance)]
+    var sides = List.filled(2, Tally.new(bucket_count: 1, allowance: allowance))
     for n in round * allowance..(round + 1) * allowance {
       sides[n % 2].add(pattern.record_at(u64(n)))
     }

@@ -1,40 +1,32 @@
 // Joining a list of tallies as README.md shows should take time and memory in step with the keys.
 
-import streamprint { Record, Tally }
+import streamprint { Tally }
 import ../demo/join_list { join_all }
+import ./helpers { TooCostly, WrongAnswer, join_time_limit, numbered_tally }
 import ./memory
-
-data WrongAnswer {}
-data TooSlow {}
-
-// Each record has a key of its own.
-fn tally_of(from: Int, to: Int) -> Tally {
-  var tally = Tally.new()
-  for n in from..to { tally.add(Record { key: u64(n), hash: 1 }) }
-  tally
-}
 
 // Joins a list whose tallies have these numbers of keys.
 fn check(sizes: [Int]) {
   start = Clock.monotonic()
-  expected = tally_of(0, sizes.sum()).summary()
-
-  // This leaves room for a busy machine.
-  limit = (Clock.monotonic() - start) * 20 + 1s
+  expected = numbered_tally(0, sizes.sum()).summary()
+  limit = join_time_limit(Clock.monotonic() - start)
 
   var tallies = List<Tally>(), count = 0
   for size in sizes {
-    tallies.push(tally_of(count, count + size))
+    tallies.push(numbered_tally(count, count + size))
     count += size
   }
 
   began = Clock.monotonic()
-  whole = join_all(tallies) else fail WrongAnswer {}
+  whole = join_all(tallies) else fail WrongAnswer { about: "no tally" }
   elapsed = Clock.monotonic() - began
   Console.print("{sizes.size} tallies: {elapsed} of {limit}")
-  if whole.record_count() != count or whole.summary() != expected { fail WrongAnswer {} }
+  if whole.record_count() != count or whole.summary() != expected {
+    fail WrongAnswer { about: "the joined tally" }
+  }
+
   memory.check_peak(150_000_000)
-  if elapsed > limit { fail TooSlow {} }
+  if elapsed > limit { fail TooCostly { what: "joining" } }
 }
 
 // The same 400,000 keys have to fit the same limits, however they're shared out.

@@ -1,19 +1,15 @@
 // Joining a stream's chunks should take about as long as reading it, whichever are joined first.
 
 import random
-import streamprint { Record, Summary, Tally }
+import streamprint { Summary, Tally }
+import ./helpers { TooCostly, WrongAnswer, join_time_limit, numbered_tally }
 
 const chunk_count = 4000
 const chunk_size = 50
 
-data WrongAnswer {}
-data TooSlow {}
-
 // Each record has a key of its own, so a run of chunks has more keys the longer it gets.
-fn tally_of(from: Int, to: Int) -> Tally {
-  var tally = Tally.new(4)
-  for n in from * chunk_size..to * chunk_size { tally.add(Record { key: u64(n), hash: 7 }) }
-  tally
+fn run_of_chunks(from: Int, to: Int) -> Tally {
+  numbered_tally(from * chunk_size, to * chunk_size, Tally.new(bucket_count: 4))
 }
 
 // Any grouping of joins is an order in which to close the cuts, where cut n comes just before chunk
@@ -25,7 +21,7 @@ fn drawn_cuts(edit rng: random.Rng, origin: Int, jitter: Int) -> List<Int> {
 
 fn joined_at(cuts: [Int]) -> Summary {
   // A run of joined chunks has its tally at its first chunk, and each of its ends knows the other.
-  var tallies: List<Tally?> = List.filled_by(chunk_count, at => some(tally_of(at, at + 1)))
+  var tallies: List<Tally?> = List.filled_by(chunk_count, at => some(run_of_chunks(at, at + 1)))
   var other_end = List.filled_by(chunk_count, at => at)
   for cut in cuts {
     (first, last) = (other_end[cut - 1], other_end[cut])
@@ -41,12 +37,8 @@ fn joined_at(cuts: [Int]) -> Summary {
 
 fn main() {
   start = Clock.monotonic()
-  expected = tally_of(0, chunk_count).summary()
-  one_pass = Clock.monotonic() - start
-
-  // This leaves room for a busy machine. Reading the longer side at each join takes several times
-  // as long again.
-  limit = one_pass * 20 + 1s
+  expected = run_of_chunks(0, chunk_count).summary()
+  limit = join_time_limit(Clock.monotonic() - start)
 
   var rng = random.new(1), slowest = 0s
   for origin in [0, rng.below(chunk_count), chunk_count / 2, chunk_count] {
@@ -56,10 +48,10 @@ fn main() {
       summary = joined_at(cuts)
       elapsed = Clock.monotonic() - began
       Console.print("from chunk {origin}, up to {jitter} late: {elapsed} of {limit}")
-      if summary.encode() != expected.encode() { fail WrongAnswer {} }
+      if summary.encode() != expected.encode() { fail WrongAnswer { about: "the joined tally" } }
       slowest = max(slowest, elapsed)
     }
   }
 
-  if slowest > limit { fail TooSlow {} }
+  if slowest > limit { fail TooCostly { what: "joining" } }
 }

@@ -1,14 +1,7 @@
 // Names differences in streams that are too long for the ordinary tests.
 
 import streamprint { Allowance, Comparison, Record, Summary, Surplus, Tally, compare }
-
-data WrongAnswer { about: Text }
-
-fn tally_of(stream: [Record], allowance: Allowance) -> Tally {
-  var tally = Tally.new(allowance: allowance)
-  tally.add_all(stream)
-  tally
-}
+import ./helpers { WrongAnswer, tally_of }
 
 fn sent(tally: Tally) -> Summary { Summary.decode(tally.summary().encode()) }
 
@@ -22,15 +15,16 @@ fn three_lost_and_two_swapped() {
   copied.swap(12, 50_012)
   for at in [1_999_999, 1_000_007, 7] { _ = copied.remove(at) }
 
-  chunks = copied.chunks(250_000).map(chunk => tally_of(chunk, 10).encode())
-  var joined = Tally.new(allowance: 10)
+  start = Tally.new(allowance: 10)
+  chunks = copied.chunks(250_000).map(chunk => tally_of(chunk, start).encode())
+  var joined = copy start
   for chunk in reverse chunks {
     var earlier = Tally.decode(chunk)
     earlier.join(joined)
     joined = earlier
   }
 
-  comparison = compare(sent(tally_of(source, 10)), sent(joined))
+  comparison = compare(sent(tally_of(source, start)), sent(joined))
   if comparison.records != :probably([lost(7, 7), lost(7, 1_000_007), lost(49_999, 1_999_999)])
       or comparison.keys != :probably([7, 12, 49_999]) {
     fail WrongAnswer { about: "{comparison}" }
@@ -40,7 +34,8 @@ fn three_lost_and_two_swapped() {
 fn half_lost(allowance: Allowance) -> Comparison {
   source = List.filled_by(200_000, n => Record { key: u64(n), hash: u64(n) })
   copied = source.filter(record => record.key % 2 == 0)
-  compare(sent(tally_of(source, allowance)), sent(tally_of(copied, allowance)))
+  start = Tally.new(allowance: allowance)
+  compare(sent(tally_of(source, start)), sent(tally_of(copied, start)))
 }
 
 fn a_hundred_thousand_lost() {

@@ -1,8 +1,7 @@
 // Holds a script to a limit on its memory.
 
 import io
-
-pub data TooMuchMemory {}
+import ./helpers { TooCostly }
 
 // `Process.resource_usage` would include the peak of the compiler that started this program.
 fn peak_memory() -> Int? {
@@ -26,5 +25,5 @@ pub fn check_peak(limit: Int) {
   }
 
   Console.print("peak memory: {peak.with_commas()} bytes")
-  if peak >= limit { fail TooMuchMemory {} }
+  if peak >= limit { fail TooCostly { what: "memory" } }
 }

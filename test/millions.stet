@@ -2,6 +2,7 @@
 
 import streamprint { Record, Tally }
 import ../slow/trial
+import ./helpers { WrongAnswer, tally_of }
 
 // Two workers have half of their keys in common, and send their tallies as bytes.
 fn send_large_tallies() {
@@ -9,13 +10,12 @@ fn send_large_tallies() {
   for first_key in [0, 500_000] {
     chunk = List.filled_by(1_000_000, n => Record { key: u64(first_key + n), hash: u64(n) })
     source.add_all(chunk)
-
-    var worker = Tally.new()
-    worker.add_all(chunk)
-    received.join(Tally.decode(worker.encode()))
+    received.join(Tally.decode(tally_of(chunk).encode()))
   }
 
-  if received.summary().encode() != source.summary().encode() { fail trial.WrongAnswer {} }
+  if received.summary().encode() != source.summary().encode() {
+    fail WrongAnswer { about: "the joined tally" }
+  }
 }
 
 fn main() {
