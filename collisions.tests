@@ -1,10 +1,14 @@
 // Streams that were built so that one kind of fingerprint collides. No accident is likely to give
 // these, but they show how the three findings may disagree.
 
-import ./streamprint { Allowance, Comparison, Finding, Record, Surplus, Tally }
+import ./streamprint { Comparison, Finding, Record, Surplus, Tally }
 import ./polynomial { base }
 import ./record as records
 import ./residue { Residue, modulus }
+import ./test/helpers { compared }
+
+const one_bucket = Tally.new(bucket_count: 1)
+const with_lists = Tally.new(bucket_count: 1, allowance: 10)
 
 const same: Finding = :probably_same
 const differs: Finding = :differs([0])
@@ -19,55 +23,48 @@ fn weighing(weight: Residue, key: u64 = 1) -> Record {
   record
 }
 
-fn compared(a: [Record], b: [Record], allowance: Allowance = 0) -> Comparison {
-  var first = Tally.new(1, true, allowance), second = Tally.new(1, true, allowance)
-  first.add_all(a)
-  second.add_all(b)
-  streamprint.compare(first.summary(), second.summary())
-}
-
 test "losing a record that weighs nothing shows in every finding" {
   weightless = Record { key: 0x95f6_1998_0c43_36f8, hash: 0 }
   expect records.weight(weightless) == 0
-  expect compared([weightless], [])
+  expect compared([weightless], [], one_bucket)
     == Comparison { contents: differs, key_order: differs, order: differs }
 }
 
 test "other contents show in every finding, even if the polynomials collide" {
-  expect compared([weighing(1), weighing(0)], [weighing(0), weighing(base)])
+  expect compared([weighing(1), weighing(0)], [weighing(0), weighing(base)], one_bucket)
     == Comparison { contents: differs, key_order: differs, order: differs }
 }
 
 test "another key order shows in `order`, even if the bucket's polynomials collide" {
   // Both streams have the value 0.
   (first, second, other) = (weighing(0), weighing(1), weighing(modulus - base, key: 2))
-  expect compared([first, second, other], [second, other, first])
+  expect compared([first, second, other], [second, other, first], one_bucket)
     == Comparison { contents: same, key_order: differs, order: differs }
 }
 
 test "other contents can pass for another order, so a match is only probable" {
-  comparison = compared([weighing(1), weighing(4)], [weighing(2), weighing(3)])
+  comparison = compared([weighing(1), weighing(4)], [weighing(2), weighing(3)], one_bucket)
   expect comparison == Comparison { contents: same, key_order: differs, order: differs }
   expect "{comparison}" == "key order differs in bucket 0; contents probably match"
 }
 
 test "records aren't named if `contents` missed them, and nor is the list called empty" {
-  comparison = compared([weighing(1), weighing(4)], [weighing(2), weighing(3)], 10)
+  comparison = compared([weighing(1), weighing(4)], [weighing(2), weighing(3)], with_lists)
   expect comparison.contents == same and comparison.records == :gave_up
 }
 
 test "records that weigh nothing, or the same, are named like any others" {
   weight = each(Residue(0), 5)
   lost = [weighing(weight), weighing(weight, key: 2)]
-  expect compared(lost, [], 10).records
+  expect compared(lost, [], with_lists).records
     == :probably(lost.map(record => Surplus { record, side: :first, copies: 1 }))
 }
 
 test "a key is named if it only lost a record that weighs nothing" {
-  expect compared([weighing(0), weighing(7)], [weighing(7)], 10).keys == :probably([1])
+  expect compared([weighing(0), weighing(7)], [weighing(7)], with_lists).keys == :probably([1])
 }
 
 test "keys aren't named if `key_order` missed them" {
-  comparison = compared([weighing(5)], [weighing(5, key: 2)], 10)
+  comparison = compared([weighing(5)], [weighing(5, key: 2)], with_lists)
   expect comparison.key_order == same and comparison.keys == :gave_up
 }

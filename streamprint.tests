@@ -1,20 +1,17 @@
-fn tally_of(stream: [Record], bucket_count: BucketCount = 3, allowance: Allowance = 0) -> Tally {
-  var tally = Tally.new(bucket_count, allowance: allowance)
-  tally.add_all(stream)
-  tally
-}
+import ./test/helpers { stream_of, tally_of }
+
+const three_buckets = Tally.new(bucket_count: 3)
 
 test "a stream has one summary, wherever it's cut" (chunks: List<List<Record>>) {
-  allowance = each(0, 2)
-  start = Tally.new(3, allowance: allowance)
+  start = Tally.new(bucket_count: 3, allowance: each(0, 2))
   var whole = copy start, forward = copy start, backward = copy start
   for chunk in chunks {
     for record in chunk { whole.add(record) }
-    forward.join(tally_of(chunk, 3, allowance))
+    forward.join(tally_of(chunk, start))
   }
 
   for chunk in reverse chunks {
-    var earlier = tally_of(chunk, 3, allowance)
+    var earlier = tally_of(chunk, start)
     earlier.join(backward)
     backward = earlier
   }
@@ -25,16 +22,17 @@ test "a stream has one summary, wherever it's cut" (chunks: List<List<Record>>) 
 }
 
 test "tallies with different buckets aren't joined" {
-  var tally = tally_of([Record { key: 1, hash: 2 }])
+  var tally = tally_of(stream_of([(1, 2)]), three_buckets)
   before = tally.summary()
-  expect tally.join(tally_of([Record { key: 3, hash: 4 }], 4)) fails :different_bucket_counts
+  next = tally_of(stream_of([(3, 4)]), Tally.new(bucket_count: 4))
+  expect tally.join(next) fails :different_bucket_counts
   expect tally.summary() == before
 }
 
 test "a join never drops the key order of one side" {
   tracks = each(false, true)
-  var tally = Tally.new(3, tracks), next = Tally.new(3, not tracks)
-  next.add(Record { key: 3, hash: 4 })
+  var tally = Tally.new(bucket_count: 3, tracks_key_order: tracks)
+  next = tally_of(stream_of([(3, 4)]), Tally.new(bucket_count: 3, tracks_key_order: not tracks))
   before = tally.summary()
   expect tally.join(next) fails :different_key_tracking
   expect tally.summary() == before
@@ -42,9 +40,8 @@ test "a join never drops the key order of one side" {
 
 test "tallies with different allowances aren't joined" {
   (own, other) = each((10, 20), (20, 10), (0, 1), (1, 0))
-  var tally = Tally.new(3, allowance: own), next = Tally.new(3, allowance: other)
-  tally.add(Record { key: 1, hash: 2 })
-  next.add(Record { key: 3, hash: 4 })
+  var tally = tally_of(stream_of([(1, 2)]), Tally.new(bucket_count: 3, allowance: own))
+  next = tally_of(stream_of([(3, 4)]), Tally.new(bucket_count: 3, allowance: other))
   before = tally.encode()
   expect tally.join(next) fails :different_allowances(own, other)
   expect tally.encode() == before
@@ -58,30 +55,30 @@ test "an allowance is from 0 to 100,000" {
 
 test "a long batch is the same as its records one by one" {
   stream = List.filled_by(1000, n => Record { key: u64(n * n % 301), hash: u64(n) })
-  var tally = Tally.new(3)
+  var tally = copy three_buckets
   for record in stream { tally.add(record) }
-  expect tally_of(stream).summary() == tally.summary()
+  expect tally_of(stream, three_buckets).summary() == tally.summary()
 }
 
 test "a tally can be filled to its last record, and then saved and compared" {
   record = Record { key: 1, hash: 2 }
-  var tally = tally_of([record])
+  var tally = tally_of([record], three_buckets)
   for _ in 0..62 {
     tally.join(tally)
     tally.add_all([record])
   }
 
   tally.add_all([])
-  tally.join(Tally.new(3))
+  tally.join(three_buckets)
   received = Tally.decode(tally.encode()).summary()
   expect received.record_count() == Int.max_value() and received == tally.summary()
-  expect compare(received, Tally.new(3).summary()).contents == :differs([bucket_of(1, 3)])
+  expect compare(received, three_buckets.summary()).contents == :differs([bucket_of(1, 3)])
 }
 
 test "a join is refused once the records can't be counted" {
   // Doubling and adding one, 63 times over, makes a stream of 2^63 - 1 records.
   record = Record { key: 1, hash: 2 }
-  var tally = Tally.new(3)
+  var tally = copy three_buckets
   for _ in 0..63 {
     tally.join(tally)
     tally.add(record)
@@ -89,7 +86,7 @@ test "a join is refused once the records can't be counted" {
 
   before = tally.summary()
   expect before.record_count() == Int.max_value()
-  expect tally.join(tally_of([record])) fails :too_many_records
+  expect tally.join(tally_of([record], three_buckets)) fails :too_many_records
   expect tally.summary() == before
 }
 
@@ -149,7 +146,7 @@ test "a sketch that doesn't fit its allowance is refused" {
 }
 
 fn decode_limited_tally(key_limits: [Int]) -> Tally {
-  two_keys = tally_of([Record { key: 1, hash: 0 }, Record { key: 2, hash: 0 }]).encode()
+  two_keys = tally_of(stream_of([(1, 0), (2, 0)]), three_buckets).encode()
   start = key_limits.flat_map(limit => bytes.encode(limit))
   Tally.decode(with_checksum(start + checked(two_keys, tally_seed), tally_seed))
 }
@@ -164,22 +161,15 @@ test "a key limit that's below 1, below the tally's keys, repeated or alone is r
 test "a tally that was saved with a limit of 2^63 - 1 opens with none, and still joins its like" {
   var tally = decode_limited_tally([Int.max_value()])
   expect tally.key_limit() is none
-  tally.join(Tally.new(3, key_limit: Int.max_value()))
+  tally.join(Tally.new(bucket_count: 3, key_limit: Int.max_value()))
   expect tally.tracks_key_order() and tally.record_count() == 2
 }
 
 // These numbers were worked out from the formulas, with big integers in another language. If this
 // test has to change, summaries that were saved earlier will show differences that aren't real.
 test "the fingerprints never change" {
-  tally = tally_of(
-    [
-      Record { key: 0, hash: 10 },
-      Record { key: 2, hash: 20 },
-      Record { key: 1, hash: 30 },
-      Record { key: 0, hash: u64.max_value() },
-    ],
-    2,
-  )
+  stream = stream_of([(0, 10), (2, 20), (1, 30), (0, u64.max_value())])
+  tally = tally_of(stream, Tally.new(bucket_count: 2))
 
   expect tally.summary() == Summary {
     order: Polynomial { count: 4, value: 0x0310_f654_ebe5_499f },
@@ -200,7 +190,8 @@ test "the fingerprints never change" {
 test "a key's entry in a sketch never changes" {
   var expected = Sketch.new(1)
   expected.add(Entry { record: Record { key: 2, hash: 0 }, copies: 0x6ef9_4215_5cd0_066f })
-  expect tally_of([Record { key: 2, hash: 20 }], 3, 1).summary().sketches?.keys == expected
+  tally = tally_of(stream_of([(2, 20)]), Tally.new(bucket_count: 3, allowance: 1))
+  expect tally.summary().sketches?.keys == expected
 }
 
 test "a good checksum on bytes of another shape is refused" {
@@ -209,12 +200,14 @@ test "a good checksum on bytes of another shape is refused" {
   expect Summary.decode(with_checksum(body, summary_seed)) fails Unreadable {}
 }
 
+const with_lists = Tally.new(bucket_count: 3, allowance: 5)
+
 // Returns a summary with the buckets of one stream and the sketches of another, as forged bytes
 // may.
 fn spliced(counted: [Record], sketched: [Record]) -> Summary {
   forged = Summary {
-    ..tally_of(counted).summary(),
-    sketches: tally_of(sketched, 3, 5).summary().sketches,
+    ..tally_of(counted, three_buckets).summary(),
+    sketches: tally_of(sketched, with_lists).summary().sketches,
   }
 
   Summary.decode(forged.encode())
@@ -241,7 +234,7 @@ test "a list of keys that the buckets don't bear out gives up" {
 }
 
 test "a sketch of records doesn't pass for one of keys" {
-  tally = tally_of([Record { key: 0, hash: 1 }, Record { key: 0, hash: 2 }], 3, 5)
+  tally = tally_of(stream_of([(0, 1), (0, 2)]), with_lists)
   sketch = tally.sketch else panic("it has an allowance")
   forged = Summary { ..tally.summary(), sketches: Sketches { records: sketch, keys: sketch } }
   expect compare(forged, spliced([], [])).keys == :gave_up

@@ -1,4 +1,5 @@
 import system { FakeLog, FakeStdout }
+import ../test/helpers { tally_of }
 
 test "every record is counted" {
   var stdout = FakeStdout.new()
@@ -7,12 +8,15 @@ test "every record is counted" {
 }
 
 test "a list with any settings joins to the summary of one pass" (chunks: List<List<Record>>) {
-  start = Tally.new(3, each(false, true), each(0, 2), each(2, 1000))
+  start = Tally.new(
+    bucket_count: 3,
+    tracks_key_order: each(false, true),
+    allowance: each(0, 2),
+    key_limit: each(2, 1000),
+  )
   var one_pass = copy start, tallies = List<Tally>()
   for chunk in chunks {
-    var tally = copy start
-    tally.add_all(chunk)
-    tallies.push(tally)
+    tallies.push(tally_of(chunk, start))
     one_pass.add_all(chunk)
   }
 

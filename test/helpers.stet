@@ -1,12 +1,21 @@
 // What the tests and the scripts share. A helper has no settings of its own. It takes them as
 // `start`, an empty tally, and without one it has those of `Tally.new()`.
 
-import streamprint { Record, Tally }
+import streamprint { Comparison, Record, Tally }
+
+// Each pair is a key hash and a record hash.
+pub fn stream_of(pairs: [(u64, u64)]) -> List<Record> {
+  pairs.map(((key, hash)) => Record { key, hash })
+}
 
 pub fn tally_of(stream: [Record], start: Tally = Tally.new()) -> Tally {
   var tally = copy start
   tally.add_all(stream)
   tally
+}
+
+pub fn compared(a: [Record], b: [Record], start: Tally = Tally.new()) -> Comparison {
+  streamprint.compare(tally_of(a, start).summary(), tally_of(b, start).summary())
 }
 
 // Tallies the record (n, n) for each n in from..to, without holding the stream in memory.

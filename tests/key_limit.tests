@@ -1,17 +1,15 @@
 // What a key limit does, in the cases that it was asked for with, and where it meets a join.
 
 import streamprint { KeyLimit, Record, Surplus, Tally, compare, no_key_limit }
+import ../test/helpers { compared, doubled, numbered_tally, stream_of, tally_of }
 
-fn tally_of(pairs: [(u64, u64)], key_limit: KeyLimit?, tracks_key_order: Bool = true) -> Tally {
-  var tally = Tally.new(256, tracks_key_order, 10, key_limit else no_key_limit)
-  tally.add_all(pairs.map(((key, hash)) => Record { key, hash }))
-  tally
-}
+// These tallies have an allowance, so that the lists are checked too.
+fn limited(key_limit: KeyLimit) -> Tally { Tally.new(allowance: 10, key_limit: key_limit) }
 
-fn untracked(pairs: [(u64, u64)]) -> Tally { tally_of(pairs, none, tracks_key_order: false) }
+const untracked = Tally.new(tracks_key_order: false, allowance: 10)
 
-const ordered: List<(u64, u64)> = [(1, 10), (1, 11), (2, 20), (3, 30)]
-const swapped: List<(u64, u64)> = [(1, 11), (1, 10), (2, 20), (3, 30)]
+const ordered = stream_of([(1, 10), (1, 11), (2, 20), (3, 30)])
+const swapped = stream_of([(1, 11), (1, 10), (2, 20), (3, 30)])
 
 test "a key limit is 1 or more, and there's none by default" {
   expect KeyLimit.of(0) is none and KeyLimit.of(-1) is none
@@ -21,38 +19,35 @@ test "a key limit is 1 or more, and there's none by default" {
 }
 
 test "the largest limit counts as none, and leaves no trace in the bytes" {
-  records = [u64(1), 2, 3].map(key => Record { key, hash: 10 * key })
-  var limited = Tally.new(key_limit: 2), plain = Tally.new()
-  var unlimited = Tally.new(key_limit: each(no_key_limit, Int.max_value()))
-  limited.add_all(records)
-  plain.add_all(records)
-  unlimited.add_all(records)
-  expect not limited.tracks_key_order() and unlimited.tracks_key_order()
-  expect unlimited.key_limit() is none and unlimited.encode() == plain.encode()
+  stream = stream_of([(1, 10), (2, 20), (3, 30)])
+  unlimited = tally_of(stream, Tally.new(key_limit: each(no_key_limit, Int.max_value())))
+  expect not tally_of(stream, Tally.new(key_limit: 2)).tracks_key_order()
+  expect unlimited.tracks_key_order()
+  expect unlimited.key_limit() is none and unlimited.encode() == tally_of(stream).encode()
 }
 
 test "at its limit, a tally has the summary that it would have with none" {
-  (first, second) = (tally_of(ordered, 3), tally_of(swapped, 3))
+  (first, second) = (tally_of(ordered, limited(3)), tally_of(swapped, limited(3)))
   expect first.tracks_key_order() and second.tracks_key_order()
 
   comparison = compare(first.summary(), second.summary())
   expect "{comparison}".starts_with("key order differs in bucket 53; contents probably match")
   expect comparison.keys == :probably([1])
-  expect first.summary().encode() == tally_of(ordered, none).summary().encode()
-  expect second.summary().encode() == tally_of(swapped, none).summary().encode()
+  expect first.summary().encode() == tally_of(ordered, limited(no_key_limit)).summary().encode()
+  expect second.summary().encode() == tally_of(swapped, limited(no_key_limit)).summary().encode()
 }
 
 test "the record that brings one key too many still counts" {
-  pairs = each(ordered, swapped)
-  var tally = tally_of(pairs[..3], 2)
+  stream = each(ordered, swapped)
+  var tally = tally_of(stream[..3], limited(2))
   expect tally.tracks_key_order()
   tally.add(Record { key: 3, hash: 30 })
   expect not tally.tracks_key_order() and tally.record_count() == 4 and tally.key_limit() == 2
-  expect tally.summary().encode() == untracked(pairs).summary().encode()
+  expect tally.summary().encode() == tally_of(stream, untracked).summary().encode()
 }
 
 test "past the limit, a swap only shows in the order" {
-  comparison = compare(tally_of(ordered, 2).summary(), tally_of(swapped, 2).summary())
+  comparison = compared(ordered, swapped, limited(2))
   expect comparison.key_order is none
   expect "{comparison}"
     == "order differs in bucket 53; contents probably match; key order wasn't checked"
@@ -62,14 +57,13 @@ test "past the limit, a swap only shows in the order" {
 // Compares a stream of 100,000 keys with a copy that four workers split by key.
 fn text_for_split_copy(key_limit: KeyLimit, has_swap: Bool) -> Text {
   var stream = List.filled_by(300_000, n => Record { key: u64(n % 100_000), hash: u64(n) })
-  var source = Tally.new(key_limit: key_limit), copied = Tally.new(key_limit: key_limit)
-  source.add_all(stream)
+  start = Tally.new(key_limit: key_limit)
+  source = tally_of(stream, start)
 
   if has_swap { stream.swap(7, 100_007) }
+  var copied = copy start
   for worker in 0..4 {
-    var tally = Tally.new(key_limit: key_limit)
-    tally.add_all(stream.filter(record => record.key % 4 == u64(worker)))
-    copied.join(tally)
+    copied.join(tally_of(stream.filter(record => record.key % 4 == u64(worker)), start))
   }
 
   "{compare(source.summary(), copied.summary())}"
@@ -84,7 +78,7 @@ test "workers that split by key are told when their limit leaves key order unche
 }
 
 test "a limit counts keys and not records, and key order never comes back" {
-  var tally = tally_of([], 1), batched = tally_of([], 1)
+  var tally = limited(1), batched = limited(1)
   repeated = List.filled_by(1_000_000, n => Record { key: 7, hash: u64(n) })
   for record in repeated { tally.add(record) }
   expect tally.tracks_key_order()
@@ -100,8 +94,8 @@ test "a limit counts keys and not records, and key order never comes back" {
 }
 
 test "a lost record is named when only one side has passed its limit" {
-  first = tally_of([(1, 10), (2, 20), (3, 30)], 2)
-  second = tally_of([(1, 10), (3, 30)], each(some(2), none))
+  first = tally_of(stream_of([(1, 10), (2, 20), (3, 30)]), limited(2))
+  second = tally_of(stream_of([(1, 10), (3, 30)]), limited(each(2, no_key_limit)))
   expect not first.tracks_key_order() and second.tracks_key_order()
 
   comparison = compare(first.summary(), second.summary())
@@ -112,7 +106,7 @@ test "a lost record is named when only one side has passed its limit" {
 }
 
 test "a tally that's sent as bytes keeps its limit" {
-  var tally = Tally.decode(tally_of([(1, 10), (2, 20)], 2).encode())
+  var tally = Tally.decode(tally_of(stream_of([(1, 10), (2, 20)]), limited(2)).encode())
   expect tally.tracks_key_order()
   tally.add(Record { key: 2, hash: 21 })
   expect tally.tracks_key_order()
@@ -124,69 +118,79 @@ test "a tally that's sent as bytes keeps its limit" {
 }
 
 test "a tally that's started without key order ignores its limit" {
-  var tally = tally_of(ordered, 2, tracks_key_order: false)
-  expect tally.key_limit() is none and tally.encode() == untracked(ordered).encode()
-  tally.join(tally_of(swapped, each(some(2), 6, none), tracks_key_order: false))
-  expect tally.encode() == untracked(ordered + swapped).encode()
+  var tally = tally_of(ordered, Tally.new(tracks_key_order: false, allowance: 10, key_limit: 2))
+  expect tally.key_limit() is none and tally.encode() == tally_of(ordered, untracked).encode()
+  start = Tally.new(tracks_key_order: false, allowance: 10, key_limit: each(2, 6, no_key_limit))
+  tally.join(tally_of(swapped, start))
+  expect tally.encode() == tally_of(ordered + swapped, untracked).encode()
 }
 
 test "tallies with different limits aren't joined, whether or not they've passed them" {
+  // A refusal reports no limit as none.
   limits: (KeyLimit?, KeyLimit?) = each((5, 6), (6, 5), (5, none), (none, 5))
   (own, other) = limits
-  many = List.filled_by(7, n => (u64(n), u64(0)))
-  var tally = tally_of(many[..each(0, 2, 7)], own)
+  var tally =
+    numbered_tally(0, each(0, 2, 7), Tally.new(allowance: 10, key_limit: own else no_key_limit))
+  next =
+    numbered_tally(0, each(0, 2, 7), Tally.new(allowance: 10, key_limit: other else no_key_limit))
   before = tally.encode()
-  expect tally.join(tally_of(many[..each(0, 2, 7)], other)) fails :different_key_limits(own, other)
+  expect tally.join(next) fails :different_key_limits(own, other)
   expect tally.encode() == before
 }
 
 test "a join reports the key limits after every other setting" {
-  var tally = Tally.new(3, key_limit: 5)
-  expect tally.join(Tally.new(4, true, 1, 6)) fails :different_bucket_counts
-  expect tally.join(Tally.new(3, false, 1, 6)) fails :different_key_tracking
-  expect tally.join(Tally.new(3, true, 1, 6)) fails :different_allowances(0, 1)
+  var tally = Tally.new(key_limit: 5)
+  other_buckets = Tally.new(bucket_count: 4, allowance: 1, key_limit: 6)
+  other_tracking = Tally.new(tracks_key_order: false, allowance: 1, key_limit: 6)
+  expect tally.join(other_buckets) fails :different_bucket_counts
+  expect tally.join(other_tracking) fails :different_key_tracking
+  expect tally.join(Tally.new(allowance: 1, key_limit: 6)) fails :different_allowances(0, 1)
 }
 
 test "a join counts a key once if both sides have it" {
   limit = each(3, 5)
-  var tally = tally_of([(1, 10), (2, 20)], limit)
-  tally.join(tally_of([(2, 21), (3, 30)], limit))
+  var tally = tally_of(stream_of([(1, 10), (2, 20)]), limited(limit))
+  tally.join(tally_of(stream_of([(2, 21), (3, 30)]), limited(limit)))
   expect tally.tracks_key_order()
-  expect tally.summary() == tally_of([(1, 10), (2, 20), (2, 21), (3, 30)], none).summary()
+  expect tally.summary()
+    == tally_of(stream_of([(1, 10), (2, 20), (2, 21), (3, 30)]), limited(no_key_limit)).summary()
 }
 
 test "a stream that passes its limit has one summary, wherever it's cut" {
-  pairs = ordered + swapped
-  cut = each(0..=pairs.size)
-  var tally = tally_of(pairs[..cut], 2)
-  tally.join(tally_of(pairs[cut..], 2))
+  stream = ordered + swapped
+  cut = each(0..=stream.size)
+  var tally = tally_of(stream[..cut], limited(2))
+  tally.join(tally_of(stream[cut..], limited(2)))
   expect not tally.tracks_key_order()
-  expect tally.summary().encode() == untracked(pairs).summary().encode()
+  expect tally.summary().encode() == tally_of(stream, untracked).summary().encode()
 }
 
 test "two chunks that are each within the limit can pass it between them" {
   cut = each(2, 3)
-  var tally = tally_of(ordered[..cut], 2)
-  next = tally_of(ordered[cut..], 2)
+  var tally = tally_of(ordered[..cut], limited(2))
+  next = tally_of(ordered[cut..], limited(2))
   expect tally.tracks_key_order() and next.tracks_key_order()
   tally.join(next)
-  expect tally.summary().encode() == untracked(ordered).summary().encode()
+  expect tally.summary().encode() == tally_of(ordered, untracked).summary().encode()
 }
 
 test "a tally that was started without key order only joins one that has passed its limit" {
-  var tally = untracked(ordered), within = tally_of(ordered, 3), past = tally_of(ordered, 2)
+  var tally = tally_of(ordered, untracked)
+  var within = tally_of(ordered, limited(3))
+  var past = tally_of(ordered, limited(2))
   expect tally.join(within) fails :different_key_tracking
   expect within.join(tally) fails :different_key_tracking
 
-  tally.join(tally_of(swapped, 2))
-  past.join(untracked(swapped))
-  expect tally.encode() == untracked(ordered + swapped).encode()
+  tally.join(tally_of(swapped, limited(2)))
+  past.join(tally_of(swapped, untracked))
+  expect tally.encode() == tally_of(ordered + swapped, untracked).encode()
   expect past.summary() == tally.summary() and past.key_limit() == 2
 }
 
 test "a join keeps the settings of the tally that's joined into, so its grouping can matter" {
-  past = tally_of([(1, 10), (2, 20), (3, 30)], 2)
-  (plain, within) = (untracked([(4, 40)]), tally_of([(5, 50)], 2))
+  past = tally_of(stream_of([(1, 10), (2, 20), (3, 30)]), Tally.new(key_limit: 2))
+  plain = tally_of(stream_of([(4, 40)]), Tally.new(tracks_key_order: false))
+  within = tally_of(stream_of([(5, 50)]), Tally.new(key_limit: 2))
 
   var tally = copy past
   tally.join(plain)
@@ -200,18 +204,17 @@ test "a join keeps the settings of the tally that's joined into, so its grouping
 }
 
 test "a tally that passed its limit joins as before once it's been sent as bytes" {
-  var past = Tally.decode(tally_of([(1, 10), (2, 20), (3, 30)], 2).encode())
-  expect past.join(tally_of([], Int.max_value())) fails :different_key_limits(2, none)
+  start = Tally.new(key_limit: 2)
+  var past = Tally.decode(tally_of(stream_of([(1, 10), (2, 20), (3, 30)]), start).encode())
+  expect past.join(Tally.new(key_limit: Int.max_value())) fails :different_key_limits(2, none)
 
-  var tally = tally_of([(1, 11)], 2)
+  var tally = tally_of(stream_of([(1, 11)]), start)
   tally.join(past)
   expect tally.record_count() == 4 and not tally.tracks_key_order() and tally.key_limit() == 2
 }
 
 fn half_full(key_limit: KeyLimit) -> Tally {
-  var tally = tally_of([(1, 10)], key_limit)
-  for _ in 0..62 { tally.join(tally) }
-  tally
+  doubled(tally_of(stream_of([(1, 10)]), Tally.new(key_limit: key_limit)), times: 62)
 }
 
 test "a join reports the key limits before too many records" {

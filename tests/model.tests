@@ -2,8 +2,9 @@
 // the package is which bucket a key is in.
 
 import streamprint {
-  Allowance, Comparison, Finding, KeyLimit, Record, Summary, Surplus, Tally, no_key_limit,
+  Comparison, Finding, KeyLimit, Record, Summary, Surplus, Tally, compare, no_key_limit,
 }
+import ../test/helpers { stream_of, tally_of }
 
 fn sorted(stream: [Record]) -> List<Record> {
   stream.sorted_by(record => (record.key, record.hash))
@@ -66,18 +67,28 @@ fn expected_keys(a: [Record], b: [Record]) -> List<u64> {
   keys.filter(key => a.filter(one => one.key == key) != b.filter(one => one.key == key))
 }
 
+fn is_within_limit(stream: [Record], key_limit: KeyLimit) -> Bool {
+  Set.of(stream.map(record => record.key)).size <= key_limit
+}
+
+// Tallies each chunk by itself, and joins them from the first to the last, or the other way.
 fn summary_of(
   stream: [Record],
-  bucket_count: Int,
+  start: Tally,
   chunk_size: Int,
-  tracks_keys: Bool = true,
-  allowance: Allowance = 0,
+  sends_chunks: Bool = false,
+  joins_backward: Bool = false,
 ) -> Summary {
-  var whole = Tally.new(bucket_count, tracks_keys, allowance)
-  for chunk in stream.chunks(chunk_size) {
-    var tally = Tally.new(bucket_count, tracks_keys, allowance)
-    tally.add_all(chunk)
-    whole.join(tally)
+  chunks = stream.chunks(chunk_size).map(chunk => copy chunk)
+  var whole = copy start
+  for chunk in if joins_backward { chunks.reversed() } else { chunks } {
+    var next = tally_of(chunk, start)
+    is_past_limit = start.key_limit() is some(limit) and not is_within_limit(chunk, limit)
+    expect next.tracks_key_order() == (start.tracks_key_order() and not is_past_limit)
+
+    if sends_chunks { next = Tally.decode(next.encode()) }
+    if joins_backward { swap(edit whole, edit next) }
+    whole.join(next)
   }
 
   whole.summary()
@@ -123,10 +134,11 @@ test "a copy with accidents gets the model's answer" (
   chunk_sizes: (Positive, Positive),
 ) {
   source = pairs.map(((key, hash)) => Record { key, hash })
-  source_summary = summary_of(source, bucket_count, chunk_sizes.0)
+  start = Tally.new(bucket_count)
+  source_summary = summary_of(source, start, chunk_sizes.0)
   for count in 0..=accidents.size {
     copied = after_accidents(source, accidents[..count])
-    expect streamprint.compare(source_summary, summary_of(copied, bucket_count, chunk_sizes.1))
+    expect compare(source_summary, summary_of(copied, start, chunk_sizes.1))
       == expected(source, copied, bucket_count)
   }
 }
@@ -142,56 +154,38 @@ test "with an allowance, the findings are the same and the lists are the model's
 ) {
   source = pairs.map(((key, hash)) => Record { key, hash })
   copied = after_accidents(source, accidents)
-  sent = summary_of(copied, bucket_count, chunk_sizes.1, allowance: ample).encode()
-  expect streamprint.compare(
-    summary_of(source, bucket_count, chunk_sizes.0, allowance: ample),
-    Summary.decode(sent),
-  )
-    == Comparison {
-      ..expected(source, copied, bucket_count),
-      records: :probably(expected_records(source, copied)),
-      keys: :probably(expected_keys(source, copied)),
-    }
-}
-
-fn is_within_limit(stream: [Record], key_limit: KeyLimit?) -> Bool {
-  limit = key_limit else return true
-  Set.of(stream.map(record => record.key)).size <= limit
-}
-
-// Sends every chunk as bytes, and joins the chunks from the last to the first or the other way.
-fn limited_tally(stream: [Record], key_limit: KeyLimit?, chunk_size: Int, backward: Bool) -> Tally {
-  chunks = stream.chunks(chunk_size).map(chunk => copy chunk)
-  var whole = Tally.new(3, true, ample, key_limit else no_key_limit)
-  for chunk in if backward { chunks.reversed() } else { chunks } {
-    var tally = Tally.new(3, true, ample, key_limit else no_key_limit)
-    tally.add_all(chunk)
-    expect tally.tracks_key_order() == is_within_limit(chunk, key_limit)
-
-    var next = Tally.decode(tally.encode())
-    if backward { swap(edit whole, edit next) }
-    whole.join(next)
+  start = Tally.new(bucket_count, allowance: ample)
+  sent = summary_of(copied, start, chunk_sizes.1).encode()
+  expect compare(summary_of(source, start, chunk_sizes.0), Summary.decode(sent)) == Comparison {
+    ..expected(source, copied, bucket_count),
+    records: :probably(expected_records(source, copied)),
+    keys: :probably(expected_keys(source, copied)),
   }
-
-  whole
 }
 
 test "with key limits, key order is checked for every key or for none" (
   pairs: List<(Small, Small)>,
   accidents: List<Accident>,
-  limits: (Positive?, Positive?),
+  limits: (Positive, Positive),
   chunk_sizes: (Positive, Positive),
 ) {
   source = pairs.map(((key, hash)) => Record { key, hash })
   copied = after_accidents(source, accidents)
-  first = limited_tally(source, limits.0, chunk_sizes.0, backward: false).summary()
-  second = limited_tally(copied, limits.1, chunk_sizes.1, backward: true).summary()
-  (first_fits, second_fits) = (is_within_limit(source, limits.0), is_within_limit(copied, limits.1))
-  expect first.encode() == summary_of(source, 3, 99, first_fits, ample).encode()
-  expect second.encode() == summary_of(copied, 3, 99, second_fits, ample).encode()
+  (first_limit, second_limit) = (each(limits.0, no_key_limit), each(limits.1, no_key_limit))
+  first_start = Tally.new(bucket_count: 3, allowance: ample, key_limit: first_limit)
+  second_start = Tally.new(bucket_count: 3, allowance: ample, key_limit: second_limit)
+  first = summary_of(source, first_start, chunk_sizes.0, sends_chunks: true)
+  second = summary_of(copied, second_start, chunk_sizes.1, sends_chunks: true, joins_backward: true)
+
+  first_fits = is_within_limit(source, first_limit)
+  second_fits = is_within_limit(copied, second_limit)
+  for (summary, stream, fits) in [(first, source, first_fits), (second, copied, second_fits)] {
+    unlimited = Tally.new(bucket_count: 3, tracks_key_order: fits, allowance: ample)
+    expect summary.encode() == summary_of(stream, unlimited, chunk_size: 99).encode()
+  }
 
   model = expected(source, copied, 3)
-  expect streamprint.compare(first, second) == Comparison {
+  expect compare(first, second) == Comparison {
     ..model,
     key_order: if first_fits and second_fits { model.key_order } else { none },
     records: :probably(expected_records(source, copied)),
@@ -212,19 +206,21 @@ test "past its allowance, a list is whole or gives up, however the streams were 
   filler: Filler,
 ) {
   first = a + List.filled_by(filler, n => Record { key: u64(n), hash: 0 })
-  comparison = streamprint.compare(summary_of(first, 2, 99, true, 1), summary_of(b, 2, 99, true, 1))
+  start = Tally.new(bucket_count: 2, allowance: 1)
+  comparison =
+    compare(summary_of(first, start, chunk_size: 99), summary_of(b, start, chunk_size: 99))
   expect comparison.keys is :gave_up or comparison.keys == :probably(expected_keys(first, b))
   expect comparison.records is :gave_up
     or comparison.records == :probably(expected_records(first, b))
-  expect comparison
-    == streamprint.compare(summary_of(first, 2, 7, true, 1), summary_of(b, 2, 1, true, 1))
 
-  reordered =
-    streamprint.compare(summary_of(first.reversed(), 2, 7, true, 1), summary_of(b, 2, 1, true, 1))
-  expect reordered.records == comparison.records
+  second = summary_of(b, start, chunk_size: 1)
+  expect compare(summary_of(first, start, chunk_size: 7), second) == comparison
 
-  grouped = summary_of(first.sorted_by(record => record.key), 2, 7, true, 1)
-  expect streamprint.compare(grouped, summary_of(b, 2, 1, true, 1)).keys == comparison.keys
+  reordered = summary_of(first.reversed(), start, chunk_size: 7)
+  expect compare(reordered, second).records == comparison.records
+
+  grouped = summary_of(first.sorted_by(record => record.key), start, chunk_size: 7)
+  expect compare(grouped, second).keys == comparison.keys
 }
 
 test "interleaving keys never changes the key order" (
@@ -244,10 +240,9 @@ test "interleaving keys never changes the key order" (
   }
 
   copied.append(waiting)
-  comparison = streamprint.compare(
-    summary_of(source, bucket_count, chunk_size),
-    summary_of(copied, bucket_count, 3),
-  )
+  start = Tally.new(bucket_count)
+  comparison =
+    compare(summary_of(source, start, chunk_size), summary_of(copied, start, chunk_size: 3))
 
   expect comparison.contents == :probably_same and comparison.key_order == :probably_same
   expect comparison == expected(source, copied, bucket_count)
@@ -263,14 +258,15 @@ test "workers that each took their own keys can be joined in any order" (
   source = pairs.map(((key, hash)) => Record { key, hash })
   copied = each(source, after_accidents(source, accidents))
 
-  var whole = Tally.new(3, tracks_keys)
+  start = Tally.new(bucket_count: 3, tracks_key_order: tracks_keys)
+  var whole = copy start
   for worker in [0, 1, 2, 3, 4, 5].sorted_by(worker => arrivals[worker]) {
-    var tally = Tally.new(3, tracks_keys)
-    tally.add_all(copied.filter(record => owners[Int(record.key)] == worker))
-    whole.join(Tally.decode(tally.encode()))
+    share = copied.filter(record => owners[Int(record.key)] == worker)
+    whole.join(Tally.decode(tally_of(share, start).encode()))
   }
 
-  comparison = streamprint.compare(summary_of(source, 3, 4), whole.summary())
+  source_summary = summary_of(source, Tally.new(bucket_count: 3), chunk_size: 4)
+  comparison = compare(source_summary, whole.summary())
   model = expected(source, copied, 3)
   expect comparison.contents == model.contents
   expect comparison.key_order == if tracks_keys { model.key_order } else { none }
@@ -282,31 +278,37 @@ test "a tally that doesn't track keys still gets the other answers" (
 ) {
   first = a.map(((key, hash)) => Record { key, hash })
   second = each(first.reversed(), b.map(((key, hash)) => Record { key, hash }))
-  expect streamprint.compare(
-    summary_of(first, 3, 2, false),
-    summary_of(second, 3, 5, each(false, true)),
+  expect compare(
+    summary_of(first, Tally.new(bucket_count: 3, tracks_key_order: false), chunk_size: 2),
+    summary_of(
+      second,
+      Tally.new(bucket_count: 3, tracks_key_order: each(false, true)),
+      chunk_size: 5,
+    ),
   ) == Comparison { ..expected(first, second, 3), key_order: none }
 }
 
 test "any two streams get the model's answer" (a: List<Record>, b: List<Record>) {
-  expect streamprint.compare(summary_of(a, 5, 3), summary_of(b, 5, 2)) == expected(a, b, 5)
+  start = Tally.new(bucket_count: 5)
+  expect compare(summary_of(a, start, chunk_size: 3), summary_of(b, start, chunk_size: 2))
+    == expected(a, b, 5)
 }
 
 test "every pair of streams of up to three records gets the model's answer" {
   // Keys 0 and 1 share a bucket, and key 2 is in the other.
   expect [u64(0), 1, 2].map(key => streamprint.bucket_of(key, 2)) == [0, 0, 1]
-  alphabet = [(0, 0), (0, 1), (1, 0), (2, 0)].map(((key, hash)) => {
-    Record { key: u64(key), hash: u64(hash) }
-  })
+  alphabet = stream_of([(0, 0), (0, 1), (1, 0), (2, 0)])
 
   var streams: List<List<Record>> = [[]]
   for at in 0..1 + 4 + 16 {
     for record in alphabet { streams.push(streams[at] + [record]) }
   }
 
+  start = Tally.new(bucket_count: 2)
   for a in streams {
     for b in streams {
-      expect streamprint.compare(summary_of(a, 2, 3), summary_of(b, 2, 1)) == expected(a, b, 2)
+      expect compare(summary_of(a, start, chunk_size: 3), summary_of(b, start, chunk_size: 1))
+        == expected(a, b, 2)
     }
   }
 }
