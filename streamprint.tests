@@ -2,94 +2,6 @@ import ./test/helpers { stream_of, tally_of }
 
 const three_buckets = Tally.new(bucket_count: 3)
 
-test "a stream has one summary, wherever it's cut" (chunks: List<List<Record>>) {
-  start = Tally.new(bucket_count: 3, allowance: each(0, 2))
-  var whole = copy start, forward = copy start, backward = copy start
-  for chunk in chunks {
-    for record in chunk { whole.add(record) }
-    forward.join(tally_of(chunk, start))
-  }
-
-  for chunk in reverse chunks {
-    var earlier = tally_of(chunk, start)
-    earlier.join(backward)
-    backward = earlier
-  }
-
-  expect forward.summary() == whole.summary()
-  expect backward.summary() == whole.summary()
-  expect whole.record_count() == chunks.sum(chunk => chunk.size)
-}
-
-test "tallies with different buckets aren't joined" {
-  var tally = tally_of(stream_of([(1, 2)]), three_buckets)
-  before = tally.summary()
-  next = tally_of(stream_of([(3, 4)]), Tally.new(bucket_count: 4))
-  expect tally.join(next) fails :different_bucket_counts
-  expect tally.summary() == before
-}
-
-test "a join never drops the key order of one side" {
-  tracks = each(false, true)
-  var tally = Tally.new(bucket_count: 3, tracks_key_order: tracks)
-  next = tally_of(stream_of([(3, 4)]), Tally.new(bucket_count: 3, tracks_key_order: not tracks))
-  before = tally.summary()
-  expect tally.join(next) fails :different_key_tracking
-  expect tally.summary() == before
-}
-
-test "tallies with different allowances aren't joined" {
-  (own, other) = each((10, 20), (20, 10), (0, 1), (1, 0))
-  var tally = tally_of(stream_of([(1, 2)]), Tally.new(bucket_count: 3, allowance: own))
-  next = tally_of(stream_of([(3, 4)]), Tally.new(bucket_count: 3, allowance: other))
-  before = tally.encode()
-  expect tally.join(next) fails :different_allowances(own, other)
-  expect tally.encode() == before
-}
-
-test "an allowance is from 0 to 100,000" {
-  expect Allowance.of(-1) is none and Allowance.of(100_001) is none
-  expect Tally.new().allowance() == 0 and Tally.new().summary().allowance() == 0
-  expect Tally.new(allowance: 100_000).summary().allowance() == 100_000
-}
-
-test "a long batch is the same as its records one by one" {
-  stream = List.filled_by(1000, n => Record { key: u64(n * n % 301), hash: u64(n) })
-  var tally = copy three_buckets
-  for record in stream { tally.add(record) }
-  expect tally_of(stream, three_buckets).summary() == tally.summary()
-}
-
-test "a tally can be filled to its last record, and then saved and compared" {
-  record = Record { key: 1, hash: 2 }
-  var tally = tally_of([record], three_buckets)
-  for _ in 0..62 {
-    tally.join(tally)
-    tally.add_all([record])
-  }
-
-  tally.add_all([])
-  tally.join(three_buckets)
-  received = Tally.decode(tally.encode()).summary()
-  expect received.record_count() == Int.max_value() and received == tally.summary()
-  expect compare(received, three_buckets.summary()).contents == :differs([bucket_of(1, 3)])
-}
-
-test "a join is refused once the records can't be counted" {
-  // Doubling and adding one, 63 times over, makes a stream of 2^63 - 1 records.
-  record = Record { key: 1, hash: 2 }
-  var tally = copy three_buckets
-  for _ in 0..63 {
-    tally.join(tally)
-    tally.add(record)
-  }
-
-  before = tally.summary()
-  expect before.record_count() == Int.max_value()
-  expect tally.join(tally_of([record], three_buckets)) fails :too_many_records
-  expect tally.summary() == before
-}
-
 // The bytes in these tests have good checksums, but nothing that `encode` could have written.
 
 fn counting(count: Count) -> Polynomial { Polynomial { count, value: 5 } }

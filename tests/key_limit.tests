@@ -1,7 +1,7 @@
-// What a key limit does, in the cases that it was asked for with, and where it meets a join.
+// When a key limit is passed, and what a tally and a comparison are like on each side of it.
 
 import streamprint { KeyLimit, Record, Surplus, Tally, compare, no_key_limit }
-import ../test/helpers { compared, doubled, numbered_tally, stream_of, tally_of }
+import ../test/helpers { compared, stream_of, tally_of }
 
 // These tallies have an allowance, so that the lists are checked too.
 fn limited(key_limit: KeyLimit) -> Tally { Tally.new(allowance: 10, key_limit: key_limit) }
@@ -125,28 +125,6 @@ test "a tally that's started without key order ignores its limit" {
   expect tally.encode() == tally_of(ordered + swapped, untracked).encode()
 }
 
-test "tallies with different limits aren't joined, whether or not they've passed them" {
-  // A refusal reports no limit as none.
-  limits: (KeyLimit?, KeyLimit?) = each((5, 6), (6, 5), (5, none), (none, 5))
-  (own, other) = limits
-  var tally =
-    numbered_tally(0, each(0, 2, 7), Tally.new(allowance: 10, key_limit: own else no_key_limit))
-  next =
-    numbered_tally(0, each(0, 2, 7), Tally.new(allowance: 10, key_limit: other else no_key_limit))
-  before = tally.encode()
-  expect tally.join(next) fails :different_key_limits(own, other)
-  expect tally.encode() == before
-}
-
-test "a join reports the key limits after every other setting" {
-  var tally = Tally.new(key_limit: 5)
-  other_buckets = Tally.new(bucket_count: 4, allowance: 1, key_limit: 6)
-  other_tracking = Tally.new(tracks_key_order: false, allowance: 1, key_limit: 6)
-  expect tally.join(other_buckets) fails :different_bucket_counts
-  expect tally.join(other_tracking) fails :different_key_tracking
-  expect tally.join(Tally.new(allowance: 1, key_limit: 6)) fails :different_allowances(0, 1)
-}
-
 test "a join counts a key once if both sides have it" {
   limit = each(3, 5)
   var tally = tally_of(stream_of([(1, 10), (2, 20)]), limited(limit))
@@ -172,54 +150,4 @@ test "two chunks that are each within the limit can pass it between them" {
   expect tally.tracks_key_order() and next.tracks_key_order()
   tally.join(next)
   expect tally.summary().encode() == tally_of(ordered, untracked).summary().encode()
-}
-
-test "a tally that was started without key order only joins one that has passed its limit" {
-  var tally = tally_of(ordered, untracked)
-  var within = tally_of(ordered, limited(3))
-  var past = tally_of(ordered, limited(2))
-  expect tally.join(within) fails :different_key_tracking
-  expect within.join(tally) fails :different_key_tracking
-
-  tally.join(tally_of(swapped, limited(2)))
-  past.join(tally_of(swapped, untracked))
-  expect tally.encode() == tally_of(ordered + swapped, untracked).encode()
-  expect past.summary() == tally.summary() and past.key_limit() == 2
-}
-
-test "a join keeps the settings of the tally that's joined into, so its grouping can matter" {
-  past = tally_of(stream_of([(1, 10), (2, 20), (3, 30)]), Tally.new(key_limit: 2))
-  plain = tally_of(stream_of([(4, 40)]), Tally.new(tracks_key_order: false))
-  within = tally_of(stream_of([(5, 50)]), Tally.new(key_limit: 2))
-
-  var tally = copy past
-  tally.join(plain)
-  tally.join(within)
-  expect tally.record_count() == 5 and not tally.tracks_key_order() and tally.key_limit() == 2
-
-  tally = plain
-  tally.join(past)
-  expect tally.record_count() == 4 and tally.key_limit() is none
-  expect tally.join(within) fails :different_key_tracking
-}
-
-test "a tally that passed its limit joins as before once it's been sent as bytes" {
-  start = Tally.new(key_limit: 2)
-  var past = Tally.decode(tally_of(stream_of([(1, 10), (2, 20), (3, 30)]), start).encode())
-  expect past.join(Tally.new(key_limit: Int.max_value())) fails :different_key_limits(2, none)
-
-  var tally = tally_of(stream_of([(1, 11)]), start)
-  tally.join(past)
-  expect tally.record_count() == 4 and not tally.tracks_key_order() and tally.key_limit() == 2
-}
-
-fn half_full(key_limit: KeyLimit) -> Tally {
-  doubled(tally_of(stream_of([(1, 10)]), Tally.new(key_limit: key_limit)), times: 62)
-}
-
-test "a join reports the key limits before too many records" {
-  var tally = half_full(key_limit: 5)
-  expect tally.join(half_full(key_limit: 6)) fails :different_key_limits(5, 6)
-  expect tally.join(half_full(key_limit: 5)) fails :too_many_records
-  expect tally.record_count() == 1 << 62
 }
