@@ -1,4 +1,4 @@
-// What a comparison names, in the cases that the feature was asked for with.
+// Which records and keys a comparison names.
 
 import streamprint { Allowance, Record, Side, Summary, Surplus, Tally, compare }
 import ../test/helpers { compared, stream_of, tally_of }
