@@ -45,7 +45,6 @@ test "another key order shows in `order`, even if the bucket's polynomials colli
 test "other contents can pass for another order, so a match is only probable" {
   comparison = compared([weighing(1), weighing(4)], [weighing(2), weighing(3)], one_bucket)
   expect comparison == Comparison { contents: same, key_order: differs, order: differs }
-  expect "{comparison}" == "key order differs in bucket 0; contents probably match"
 }
 
 test "records aren't named if `contents` missed them, and nor is the list called empty" {

@@ -31,7 +31,7 @@ test "at its limit, a tally has the summary that it would have with none" {
   expect first.tracks_key_order() and second.tracks_key_order()
 
   comparison = compare(first.summary(), second.summary())
-  expect "{comparison}".starts_with("key order differs in bucket 53; contents probably match")
+  expect comparison.contents == :probably_same and comparison.key_order == :differs([53])
   expect comparison.keys == :probably([1])
   expect first.summary().encode() == tally_of(ordered, limited(no_key_limit)).summary().encode()
   expect second.summary().encode() == tally_of(swapped, limited(no_key_limit)).summary().encode()
@@ -48,33 +48,9 @@ test "the record that brings one key too many still counts" {
 
 test "past the limit, a swap only shows in the order" {
   comparison = compared(ordered, swapped, limited(2))
-  expect comparison.key_order is none
-  expect "{comparison}"
-    == "order differs in bucket 53; contents probably match; key order wasn't checked"
+  expect comparison.contents == :probably_same and comparison.key_order is none
+  expect comparison.order == :differs([53])
   expect comparison.records == :probably([]) and comparison.keys == :not_kept
-}
-
-// Compares a stream of 100,000 keys with a copy that four workers split by key.
-fn text_for_split_copy(key_limit: KeyLimit, has_swap: Bool) -> Text {
-  var stream = List.filled_by(300_000, n => Record { key: u64(n % 100_000), hash: u64(n) })
-  start = Tally.new(key_limit: key_limit)
-  source = tally_of(stream, start)
-
-  if has_swap { stream.swap(7, 100_007) }
-  var copied = copy start
-  for worker in 0..4 {
-    copied.join(tally_of(stream.filter(record => record.key % 4 == u64(worker)), start))
-  }
-
-  "{compare(source.summary(), copied.summary())}"
-}
-
-test "workers that split by key are told when their limit leaves key order unchecked" {
-  expect text_for_split_copy(100_000, has_swap: true)
-    == "key order differs in bucket 1; contents probably match"
-  expect text_for_split_copy(99_999, has_swap: each(false, true))
-    == "order differs in buckets 0, 1, 2, 3, 4, 5, 6, 7, 8, 9 and 246 more; "
-      + "contents probably match; key order wasn't checked"
 }
 
 test "a limit counts keys and not records, and key order never comes back" {

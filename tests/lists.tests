@@ -34,7 +34,8 @@ test "a stream differs from itself in nothing" {
   stream = each(whole, lacking)
   comparison = compared(stream, stream, with_lists)
   expect comparison.records == :probably([]) and comparison.keys == :probably([])
-  expect "{comparison}" == "contents and order probably match"
+  expect comparison.contents == :probably_same and comparison.order == :probably_same
+  expect comparison.key_order == :probably_same
 }
 
 test "a changed record is named twice, and a million repeats once" {
@@ -102,7 +103,7 @@ test "nothing is kept unless both sides have the same allowance" {
   for comparison in [compare(first, second), compare(second, first)] {
     expect comparison == compared(whole, lacking)
     expect comparison.records == :not_kept and comparison.keys == :not_kept
-    expect "{comparison}" == "contents differ in bucket {streamprint.bucket_of(2, 256)}"
+    expect comparison.contents == :differs([streamprint.bucket_of(2, 256)])
   }
 }
 
@@ -117,19 +118,4 @@ test "a list that gave up by chance can do so at twice the allowance, and not at
     } else {
       :gave_up
     }
-}
-
-test "the text names records and no keys if a side has no key order" {
-  first = tally_of(
-    stream_of([(1, 10), (1, 10), (2, 20)]),
-    Tally.new(tracks_key_order: false, allowance: 10),
-  )
-  second = tally_of(stream_of([(1, 10), (2, 21)]), with_lists)
-  expect "{compare(first.summary(), second.summary())}" == """
-    contents differ in buckets 53, 144
-    records, probably:
-      (1, 10): the first has 1 more
-      (2, 20): the first has 1 more
-      (2, 21): the second has 1 more
-    """
 }

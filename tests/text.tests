@@ -1,8 +1,12 @@
-// What a person is told. The findings are written by hand, so that every combination is tried.
+// What a person is told. Every test of a comparison's words belongs here.
 
 import streamprint {
-  Comparison, DifferentBucketCounts, Finding, JoinError, Listing, Record, Surplus, Unreadable,
+  Comparison, DifferentBucketCounts, Finding, JoinError, KeyLimit, Listing, Record, Surplus, Tally,
+  Unreadable, compare,
 }
+import ../test/helpers { compared, stream_of, tally_of }
+
+// First the findings are written by hand, so that every combination is tried.
 
 const same: Finding = :probably_same
 
@@ -29,6 +33,8 @@ test "the text gives the most serious finding, with that finding's own buckets" 
   expect text_of(:differs([5]), key_order, order) == "contents differ in bucket 5"
   expect text_of(same, :differs([3, 5]), order)
     == "key order differs in buckets 3, 5; contents probably match"
+  expect text_of(same, :differs([0]), :differs([0]))
+    == "key order differs in bucket 0; contents probably match"
 }
 
 test "the buckets of `order` are only shown if key order wasn't tracked" {
@@ -93,6 +99,108 @@ test "no text hides a difference, or is sure of a match" (comparison: Comparison
 
   expect text.contains("differ") == has_difference
   expect text.count("match") == text.count("probably match")
+}
+
+// Then they come from real streams.
+
+fn text_for_streams(a: [(u64, u64)], b: [(u64, u64)], start: Tally = Tally.new()) -> Text {
+  "{compared(stream_of(a), stream_of(b), start)}"
+}
+
+test "a match is only called probable" {
+  start = Tally.new(allowance: each(0, 10))
+  expect text_for_streams([], [], start) == "contents and order probably match"
+  expect text_for_streams([(1, 5), (2, 6)], [(1, 5), (2, 6)], start)
+    == "contents and order probably match"
+}
+
+test "a lost record's bucket is named" {
+  expect text_for_streams([(1, 5), (2, 6)], [(1, 5)])
+    == "contents differ in bucket {streamprint.bucket_of(2, 256)}"
+}
+
+test "a swap within a key changes the key order" {
+  expect text_for_streams([(1, 5), (1, 6)], [(1, 6), (1, 5)])
+    == "key order differs in bucket {streamprint.bucket_of(1, 256)}; contents probably match"
+}
+
+test "a swap of two keys doesn't, even in one bucket" {
+  expect text_for_streams([(1, 5), (2, 6)], [(2, 6), (1, 5)], Tally.new(bucket_count: each(1, 256)))
+    == "order differs; contents and key order probably match"
+}
+
+test "a swap within a key says that key order wasn't checked, whichever side lacks it" {
+  tracks = each((false, true), (true, false), (false, false))
+  first = tally_of(stream_of([(1, 10), (1, 11)]), Tally.new(tracks_key_order: tracks.0))
+  second = tally_of(stream_of([(1, 11), (1, 10)]), Tally.new(tracks_key_order: tracks.1))
+  expect "{compare(first.summary(), second.summary())}"
+    == "order differs in bucket 53; contents probably match; key order wasn't checked"
+}
+
+test "untracked key order is only mentioned if just the order differs" {
+  start = Tally.new(tracks_key_order: false)
+  expect text_for_streams([(1, 10), (2, 20)], [(2, 20), (1, 10)], start)
+    == "order differs; contents probably match; key order wasn't checked"
+  expect text_for_streams([(1, 10), (2, 20)], [(1, 10), (2, 20)], start)
+    == "contents and order probably match"
+  expect text_for_streams([(1, 10), (2, 20)], [(1, 10)], start) == "contents differ in bucket 144"
+}
+
+// Compares a stream of 100,000 keys with a copy that four workers split by key.
+fn text_for_split_copy(key_limit: KeyLimit, has_swap: Bool) -> Text {
+  var stream = List.filled_by(300_000, n => Record { key: u64(n % 100_000), hash: u64(n) })
+  start = Tally.new(key_limit: key_limit)
+  source = tally_of(stream, start)
+
+  if has_swap { stream.swap(7, 100_007) }
+  var copied = copy start
+  for worker in 0..4 {
+    copied.join(tally_of(stream.filter(record => record.key % 4 == u64(worker)), start))
+  }
+
+  "{compare(source.summary(), copied.summary())}"
+}
+
+test "workers that split by key are told when their limit leaves key order unchecked" {
+  expect text_for_split_copy(100_000, has_swap: true)
+    == "key order differs in bucket 1; contents probably match"
+  expect text_for_split_copy(99_999, has_swap: each(false, true))
+    == "order differs in buckets 0, 1, 2, 3, 4, 5, 6, 7, 8, 9 and 246 more; "
+      + "contents probably match; key order wasn't checked"
+}
+
+test "a long list of buckets is cut short in the text" {
+  many = List.filled_by(10_000, n => Record { key: u64(n), hash: 0 })
+  expect "{compared(many, [])}"
+    == "contents differ in buckets 0, 1, 2, 3, 4, 5, 6, 7, 8, 9 and 246 more"
+}
+
+test "the buckets that aren't shown are counted without a comma, and a list's entries with one" {
+  many = List.filled_by(20_000, n => Record { key: u64(n), hash: u64(n) })
+  text = "{compared(many, [], Tally.new(bucket_count: 1024, allowance: 20_000))}"
+  lines = text.lines()
+  expect lines.size == 25
+  expect lines[0] == "contents differ in buckets 0, 1, 2, 3, 4, 5, 6, 7, 8, 9 and 1014 more"
+  expect lines[1] == "records, probably:" and lines[12] == "  and 19,990 more"
+  expect lines[13] == "keys, probably:" and lines[24] == "  and 19,990 more"
+  for n in 0..10 {
+    expect lines[2 + n] == "  ({n}, {n}): the first has 1 more" and lines[14 + n] == "  {n}"
+  }
+}
+
+test "the text names records and no keys if a side has no key order" {
+  first = tally_of(
+    stream_of([(1, 10), (1, 10), (2, 20)]),
+    Tally.new(tracks_key_order: false, allowance: 10),
+  )
+  second = tally_of(stream_of([(1, 10), (2, 21)]), Tally.new(allowance: 10))
+  expect "{compare(first.summary(), second.summary())}" == """
+    contents differ in buckets 53, 144
+    records, probably:
+      (1, 10): the first has 1 more
+      (2, 20): the first has 1 more
+      (2, 21): the second has 1 more
+    """
 }
 
 test "each refusal says why" {
