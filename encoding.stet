@@ -1,11 +1,22 @@
 // Tallies and summaries as bytes, to save or to send to another process.
 //
-// The bytes end with a checksum. Without one, a bit that flipped on the way would be reported as a
-// difference between the streams.
+// Each is a row of parts, with nothing between them. The checksum takes the last 8 bytes, and the
+// parts before it, the body, are values in Stet's format.
 //
-// Any sketches go between the other fingerprints and the checksum, and a tally's key limit goes
-// first. As fields of the saved types, they'd change the bytes even where there's no allowance or
-// limit.
+//   A tally's part     Is there                     A reader knows that it is, if
+//   1. KeyLimit        unless it's no_key_limit     the body starts with a number
+//   2. SavedTally      always
+//   3. Sketch          if there's an allowance      the body goes on after part 2
+//   4. The checksum    always
+//
+//   A summary's part
+//   1. SavedSummary    always
+//   2. Sketches        if there's an allowance      the body goes on after part 1
+//   3. The checksum    always
+//
+// As fields of the saved types, the optional parts would change the bytes even where there's no
+// allowance or limit. Without the checksum, a bit that flipped on the way would be reported as a
+// difference between the streams.
 
 part of streamprint
 
@@ -40,7 +51,14 @@ pub fn Tally.encode(self) -> List<u8> {
     keys: @keys.table().map(table => table.entries()),
   }
 
-  with_checksum(tally_body(@keys.limit(), saved, @sketch), tally_seed)
+  var body = List<u8>()
+  if @keys.limit() != no_key_limit { bytes.encode_to(@keys.limit(), edit body) }
+  spec start = body.size
+  bytes.encode_to(saved, edit body)
+  spec end = body.size
+  if @sketch is some(sketch) { bytes.encode_to(sketch, edit body) }
+  prove is_tally_body(body, start, end, @keys.limit(), saved, @sketch)
+  with_checksum(body, tally_seed)
 }
 
 pub fn Tally.decode(encoded: [u8]) -> Tally fails Unreadable {
@@ -50,9 +68,20 @@ pub fn Tally.decode(encoded: [u8]) -> Tally fails Unreadable {
 
   claim if succeeds { has_checksum(encoded, tally_seed) }
 
-  (limit, saved, sketch) = tally_parts(checked(encoded, tally_seed))
-  if not buckets_add_up(saved.buckets, saved.order) { fail Unreadable {} }
+  body = without_checksum(encoded, tally_seed)
+  var at = 0
+  limit = read_optional_limit(body, edit at)
+  saved = read_part<SavedTally>(body, edit at)
+  sketch = read_optional_last_part<Sketch>(body[at..])
 
+  // A user's project proves this again with a shorter search, so it's spelled out.
+  prove every sent: Tally {
+    if sent.is_encoded_as(encoded) {
+      limit == sent.keys.limit() and saved.is_from(sent) and identical(sketch, sent.sketch)
+    }
+  }
+
+  if not buckets_add_up(saved.buckets, saved.order) { fail Unreadable {} }
   Tally { order: saved.order, buckets: saved.buckets, keys: saved.key_tracking(limit), sketch }
 }
 
@@ -60,7 +89,12 @@ pub fn Summary.encode(self) -> List<u8> {
   claim @is_encoded_as(result)
 
   saved = SavedSummary { order: @order, buckets: @buckets, key_order: @key_order }
-  with_checksum(body_of(saved, @sketches), summary_seed)
+
+  var body = bytes.encode(saved)
+  spec end = body.size
+  if @sketches is some(sketches) { bytes.encode_to(sketches, edit body) }
+  prove is_summary_body(body, end, saved, @sketches)
+  with_checksum(body, summary_seed)
 }
 
 pub fn Summary.decode(encoded: [u8]) -> Summary fails Unreadable {
@@ -70,7 +104,11 @@ pub fn Summary.decode(encoded: [u8]) -> Summary fails Unreadable {
 
   claim if succeeds { has_checksum(encoded, summary_seed) }
 
-  (saved, sketched) = parts_of<SavedSummary, Sketches>(checked(encoded, summary_seed))
+  body = without_checksum(encoded, summary_seed)
+  var at = 0
+  saved = read_part<SavedSummary>(body, edit at)
+  sketched = read_optional_last_part<Sketches>(body[at..])
+
   if not buckets_add_up(saved.buckets, saved.order) { fail Unreadable {} }
   if saved.key_order is some(sums) and sums.size != saved.buckets.size { fail Unreadable {} }
   if sketched is some(kept) and (kept.keys is none) != (saved.key_order is none) {
@@ -85,75 +123,47 @@ pub fn Summary.decode(encoded: [u8]) -> Summary fails Unreadable {
   }
 }
 
-fn body_of<First: Bytes<Anywhere>, Second: Bytes<Anywhere>>(
-  first: First,
-  second: Second?,
-) -> List<u8> {
-  claim is_body_of(result, first, second)
-
-  var body = bytes.encode(first)
-  if second is some(value) {
-    spec cut = body.size
-    bytes.encode_to(value, edit body)
-
-    // A user's project proves this again with a shorter search, so it's spelled out.
-    prove cut < body.size and bytes.spells(body[..cut], first) and bytes.spells(body[cut..], value)
-  }
-
-  body
-}
-
-fn parts_of<First: Bytes<Anywhere>, Second: Bytes<Anywhere>>(body: [u8]) -> (First, Second?)
-    fails Unreadable {
-  claim every first: First {
-    every second: Second? {
-      if is_body_of(body, first, second) { succeeds and identical(result, (first, second)) }
-    }
-  }
-
-  var at = 0
-  first = bytes.try_decode_at<First>(body, edit at) else fail Unreadable {}
-  if at == body.size { return (first, none) }
-
-  second = bytes.try_decode<Second>(body[at..]) else fail Unreadable {}
-  (first, second)
-}
-
-fn tally_body(limit: KeyLimit, saved: SavedTally, sketch: Sketch?) -> List<u8> {
-  claim is_tally_body(result, limit, saved, sketch)
-
-  rest = body_of(saved, sketch)
-  if limit == no_key_limit { return rest }
-  var body = bytes.encode(limit)
-  spec cut = body.size
-  body.extend(rest)
-  prove cut < body.size
-    and bytes.spells(body[..cut], limit)
-    and is_body_of(body[cut..], saved, sketch)
-  body
-}
-
-// In Stet's format, a number's first byte is below this, and a record's isn't.
-const first_record_byte: u8 = 128
-
-fn tally_parts(body: [u8]) -> (KeyLimit, SavedTally, Sketch?) fails Unreadable {
+// Reads the limit that a tally's body may start with, and moves `at` past it.
+fn read_optional_limit(body: [u8], edit at: Int) -> KeyLimit fails Unreadable {
+  proved require at == 0
   claim every limit: KeyLimit {
     every saved: SavedTally {
-      every sketch: Sketch? {
-        if is_tally_body(body, limit, saved, sketch) {
-          succeeds and identical(result, (limit, saved, sketch))
+      every start in 0..=body.size {
+        every end in start..=body.size {
+          if spells_limit(body[..start], limit) and bytes.spells(body[start..end], saved) {
+            succeeds and result == limit and at == start
+          }
         }
       }
     }
   }
 
-  var at = 0, limit: KeyLimit = no_key_limit
-  if body.first() is some(first) and first < first_record_byte {
-    limit = bytes.try_decode_at<KeyLimit>(body, edit at) else fail Unreadable {}
+  // In Stet's format, a number's first byte is below 128, and a SavedTally's isn't.
+  starts_with_number = body.first() is some(first) and first < 128
+  if starts_with_number { read_part<KeyLimit>(body, edit at) } else { no_key_limit }
+}
+
+// Reads the part that starts at `at`, and moves `at` past it.
+fn read_part<Part: Bytes<Anywhere>>(body: [u8], edit at: Int) -> Part fails Unreadable {
+  claim every part: Part {
+    every end in 0..=body.size {
+      if 0 <= old at <= end and bytes.spells(body[old at..end], part) {
+        succeeds and identical(result, part) and at == end
+      }
+    }
   }
 
-  (saved, sketch) = parts_of<SavedTally, Sketch>(body[at..])
-  (limit, saved, sketch)
+  bytes.try_decode_at<Part>(body, edit at) else fail Unreadable {}
+}
+
+// The rest of a body has to be either empty, or just this part.
+fn read_optional_last_part<Part: Bytes<Anywhere>>(rest: [u8]) -> Part? fails Unreadable {
+  claim every part: Part? {
+    if spells_optional(rest, part) { succeeds and identical(result, part) }
+  }
+
+  if rest.is_empty() { return none }
+  some(bytes.try_decode<Part>(rest) else fail Unreadable {})
 }
 
 fn with_checksum(take body: List<u8>, seed: u64) -> List<u8> {
@@ -164,8 +174,8 @@ fn with_checksum(take body: List<u8>, seed: u64) -> List<u8> {
   body
 }
 
-// Returns the bytes before the checksum.
-fn checked(encoded: [u8], seed: u64) -> [u8] fails Unreadable {
+// Returns the body, or fails if the checksum is wrong.
+fn without_checksum(encoded: [u8], seed: u64) -> [u8] fails Unreadable {
   claim succeeds == has_checksum(encoded, seed)
   claim if succeeds { result == encoded[..encoded.size - 8] }
 
@@ -196,14 +206,20 @@ fn SavedTally.key_tracking(self, limit: KeyLimit) -> KeyTracking fails Unreadabl
 // Whether these are bytes that `encode` could return for this tally.
 pub spec fn Tally.is_encoded_as(self, encoded: [u8]) -> Bool {
   has_checksum(encoded, tally_seed) and any saved: SavedTally {
-    is_tally_body(encoded[..encoded.size - 8], @keys.limit(), saved, @sketch)
-      and saved.is_from(self)
+    body = encoded[..encoded.size - 8]
+    saved.is_from(self) and any start in 0..=body.size {
+      any end in 0..=body.size {
+        is_tally_body(body, start, end, @keys.limit(), saved, @sketch)
+      }
+    }
   }
 }
 
 pub spec fn Summary.is_encoded_as(self, encoded: [u8]) -> Bool {
   has_checksum(encoded, summary_seed) and any saved: SavedSummary {
-    is_body_of(encoded[..encoded.size - 8], saved, @sketches) and saved.is_from(self)
+    body = encoded[..encoded.size - 8]
+    saved.is_from(self)
+      and any end in 0..=body.size { is_summary_body(body, end, saved, @sketches) }
   }
 }
 
@@ -219,22 +235,33 @@ pub spec fn Tally.has_fingerprints_of(self, other: Tally) -> Bool {
     }
 }
 
-spec fn is_tally_body(body: [u8], limit: KeyLimit, saved: SavedTally, sketch: Sketch?) -> Bool {
-  if limit == no_key_limit { return is_body_of(body, saved, sketch) }
-  any cut in 0..body.size {
-    bytes.spells(body[..cut], limit) and is_body_of(body[cut..], saved, sketch)
-  }
+// Whether a body has these parts, with the saved tally in start..end.
+spec fn is_tally_body(
+  body: [u8],
+  start: Int,
+  end: Int,
+  limit: KeyLimit,
+  saved: SavedTally,
+  sketch: Sketch?,
+) -> Bool {
+  0 <= start <= end <= body.size
+    and spells_limit(body[..start], limit)
+    and bytes.spells(body[start..end], saved)
+    and spells_optional(body[end..], sketch)
 }
 
-spec fn is_body_of<First: Bytes<Anywhere>, Second: Bytes<Anywhere>>(
-  body: [u8],
-  first: First,
-  second: Second?,
-) -> Bool {
-  value = second else return bytes.spells(body, first)
-  any cut in 0..body.size {
-    bytes.spells(body[..cut], first) and bytes.spells(body[cut..], value)
-  }
+spec fn is_summary_body(body: [u8], end: Int, saved: SavedSummary, sketches: Sketches?) -> Bool {
+  0 <= end <= body.size
+    and bytes.spells(body[..end], saved)
+    and spells_optional(body[end..], sketches)
+}
+
+spec fn spells_limit(part: [u8], limit: KeyLimit) -> Bool {
+  if limit == no_key_limit { part.is_empty() } else { bytes.spells(part, limit) }
+}
+
+spec fn spells_optional<Part: Bytes<Anywhere>>(rest: [u8], part: Part?) -> Bool {
+  if part is some(value) { bytes.spells(rest, value) } else { rest.is_empty() }
 }
 
 spec fn has_checksum(encoded: [u8], seed: u64) -> Bool {

@@ -58,7 +58,7 @@ test "a sketch that doesn't fit its allowance is refused" {
 fn decode_limited_tally(key_limits: [Int]) -> Tally {
   two_keys = tally_of(stream_of([(1, 0), (2, 0)]), Tally.new(bucket_count: 3)).encode()
   start = key_limits.flat_map(limit => bytes.encode(limit))
-  Tally.decode(with_checksum(start + checked(two_keys, tally_seed), tally_seed))
+  Tally.decode(with_checksum(start + without_checksum(two_keys, tally_seed), tally_seed))
 }
 
 test "a key limit that's below 1, below the tally's keys, repeated or alone is refused" {
@@ -85,7 +85,7 @@ data LooseSketches is Bytes { records: Sketch, keys: Sketch? }
 
 fn decode_sketched_summary(key_order: List<Residue>?, keys: Sketch?) -> Summary {
   saved = SavedSummary { order: Polynomial {}, buckets: [Bucket {}], key_order }
-  body = body_of(saved, some(LooseSketches { records: Sketch.new(1), keys }))
+  body = bytes.encode(saved) + bytes.encode(LooseSketches { records: Sketch.new(1), keys })
   Summary.decode(with_checksum(body, summary_seed))
 }
 
