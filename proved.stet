@@ -1,8 +1,16 @@
 // The package's rules, stated on its real calls from start to finish. This file is only here for
 // its proofs, and users can't import it.
+//
+// It follows "What's proved" in README.md, and each promise there is the comment on its claim here.
+// The promises about a single call are claims on that call:
+// - The text: `Comparison.headline`.
+// - Bytes: `encode` and `decode`, of Tally and of Summary.
+// - Failures: `Tally.join` and `compare`.
+// - Ending without a panic: the `must` lines of streamprint.stet.
 
 import ./streamprint {
-  Allowance, BucketCount, Comparison, KeyLimit, Record, Summary, Tally, extra_on, no_key_limit,
+  Allowance, BucketCount, Comparison, KeyLimit, Record, Summary, Tally, compare, extra_on,
+  no_key_limit,
 }
 import ./streams { Shares, Slip, bucket_for, fits_limit, is_interleaving }
 
@@ -25,103 +33,127 @@ spec fn stream_of(history: History) -> [Record] {
   }
 }
 
-fn tally_of(
-  history: History,
+// What each tally of a history is started with.
+pub data Settings {
   bucket_count: BucketCount,
   tracks_key_order: Bool,
   allowance: Allowance,
   key_limit: KeyLimit,
-) -> Tally {
-  claim if succeeds { result.describes(stream_of(history)) }
-  claim if succeeds { result.record_count() == stream_of(history).size }
+}
+
+// Whether key order is still tracked at the end. This depends on the stream, and not on its cuts.
+spec fn Settings.keeps_key_order(self, stream: [Record]) -> Bool {
+  @tracks_key_order and fits_limit(stream, @key_limit)
+}
+
+// How one stream was read into a summary. Two readings needn't agree on any of this.
+pub data Reading { history: History, settings: Settings, sends_summary: Bool }
+
+fn tally_of(history: History, settings: Settings) -> Tally {
+  spec stream = stream_of(history)
+
   claim if succeeds {
-    result.bucket_count() == bucket_count
-      and result.tracks_key_order()
-        == (tracks_key_order and fits_limit(stream_of(history), key_limit))
-      and result.allowance() == allowance
-      and result.key_limit()
-        == if tracks_key_order and key_limit != no_key_limit { key_limit } else { none }
+    result.describes(stream) and result.record_count() == stream.size
   }
 
-  // Without a limit, key order is never dropped.
-  claim if succeeds and key_limit == no_key_limit { result.tracks_key_order() == tracks_key_order }
+  claim if fails { stream.size > Int.max_value() }
 
-  claim if fails { stream_of(history).size > Int.max_value() }
+  // A tally keeps its settings.
+  claim if succeeds {
+    has_limit = settings.tracks_key_order and settings.key_limit != no_key_limit
+    result.bucket_count() == settings.bucket_count
+      and result.allowance() == settings.allowance
+      and result.key_limit() == if has_limit { settings.key_limit } else { none }
+  }
+
+  // A tally that started with key order tracks it just when its stream has no more distinct keys
+  // than the limit. With no limit, it always does.
+  claim if succeeds {
+    result.tracks_key_order() == settings.keeps_key_order(stream)
+  }
+
+  claim if succeeds and settings.key_limit == no_key_limit {
+    result.tracks_key_order() == settings.tracks_key_order
+  }
 
   match history {
-    :started => Tally.new(bucket_count, tracks_key_order, allowance, key_limit)
+    :started => Tally.new(
+      settings.bucket_count, settings.tracks_key_order, settings.allowance, settings.key_limit,
+    )
     :added(earlier, record) => {
-      var tally = tally_of(earlier, bucket_count, tracks_key_order, allowance, key_limit)
+      var tally = tally_of(earlier, settings)
       tally.add(record)
       tally
     }
     :added_all(earlier, batch) => {
-      var tally = tally_of(earlier, bucket_count, tracks_key_order, allowance, key_limit)
+      var tally = tally_of(earlier, settings)
       tally.add_all(batch)
       tally
     }
     :joined(first, second) => {
-      var tally = tally_of(first, bucket_count, tracks_key_order, allowance, key_limit)
-      tally.join(tally_of(second, bucket_count, tracks_key_order, allowance, key_limit))
+      var tally = tally_of(first, settings)
+      tally.join(tally_of(second, settings))
       tally
     }
-    :sent(earlier) =>
-      Tally.decode(tally_of(earlier, bucket_count, tracks_key_order, allowance, key_limit).encode())
+    :sent(earlier) => Tally.decode(tally_of(earlier, settings).encode())
   }
 }
 
-// One side of a comparison. The two sides needn't agree on any of this.
-pub data Side {
-  history: History,
-  tracks_key_order: Bool,
-  allowance: Allowance,
-  key_limit: KeyLimit,
-  sends_summary: Bool,
-}
+fn summary_of(reading: Reading) -> Summary {
+  spec stream = stream_of(reading.history)
 
-// Whether key order is still tracked at the end. This depends on the stream, and not on its cuts.
-spec fn Side.keeps_key_order(self) -> Bool {
-  @tracks_key_order and fits_limit(stream_of(@history), @key_limit)
-}
-
-fn summary_of(side: Side, bucket_count: BucketCount) -> Summary {
-  claim if succeeds { result.describes(stream_of(side.history)) }
-  claim if succeeds { result.record_count() == stream_of(side.history).size }
   claim if succeeds {
-    result.bucket_count() == bucket_count
-      and result.tracks_key_order() == side.keeps_key_order()
-      and result.allowance() == side.allowance
+    result.describes(stream) and result.record_count() == stream.size
   }
 
-  claim if fails { stream_of(side.history).size > Int.max_value() }
+  claim if fails { stream.size > Int.max_value() }
+  claim if succeeds {
+    result.bucket_count() == reading.settings.bucket_count
+      and result.tracks_key_order() == reading.settings.keeps_key_order(stream)
+      and result.allowance() == reading.settings.allowance
+  }
 
-  summary = tally_of(
-    side.history, bucket_count, side.tracks_key_order, side.allowance, side.key_limit,
-  ).summary()
-  if side.sends_summary { Summary.decode(summary.encode()) } else { summary }
+  summary = tally_of(reading.history, reading.settings).summary()
+  if reading.sends_summary { Summary.decode(summary.encode()) } else { summary }
 }
 
-pub fn compare_sides(a: Side, b: Side, bucket_count: BucketCount) -> Comparison {
+// The promises below are about comparisons that succeed, and this says that they do.
+pub fn compare_readings(a: Reading, b: Reading) -> Comparison {
   spec x = stream_of(a.history)
   spec y = stream_of(b.history)
 
-  claim if x.size <= Int.max_value() and y.size <= Int.max_value() { succeeds }
-  claim if succeeds {
-    (result.key_order is not none) == (a.keeps_key_order() and b.keeps_key_order())
+  // Any two streams of up to 2^63 - 1 records can be compared, with the same number of buckets.
+  claim if x.size <= Int.max_value() and y.size <= Int.max_value() {
+    succeeds == (a.settings.bucket_count == b.settings.bucket_count)
   }
 
-  // Equal streams match, wherever they were cut.
+  // `key_order` is none unless both sides still track key order.
+  claim if succeeds {
+    (result.key_order is not none)
+      == (a.settings.keeps_key_order(x) and b.settings.keeps_key_order(y))
+  }
+
+  compare(summary_of(a), summary_of(b))
+}
+
+pub fn no_false_alarms(a: Reading, b: Reading) -> Comparison {
+  spec x = stream_of(a.history)
+  spec y = stream_of(b.history)
+
+  // Equal streams match, wherever they were cut into chunks.
   claim if succeeds and x == y {
     result.contents is :probably_same
       and result.key_order is none | some(:probably_same)
       and result.order is :probably_same
   }
 
-  // Reordering never changes the contents, and interleaving keys never changes the key order.
+  // Reordering records never makes `contents` differ.
   claim if succeeds and is_permutation(x, y) { result.contents is :probably_same }
+
+  // Interleaving different keys never makes `key_order` differ, even if they share a bucket.
   claim if succeeds and is_interleaving(x, y) { result.key_order is none | some(:probably_same) }
 
-  // Workers that each took their own keys can be joined in any order.
+  // If each key went whole to one worker, `contents` and `key_order` match in any order of joining.
   claim every shares: Shares {
     if succeeds and shares.split_by_key(x) and y == shares.joined() {
       result.contents is :probably_same and result.key_order is none | some(:probably_same)
@@ -131,7 +163,27 @@ pub fn compare_sides(a: Side, b: Side, bucket_count: BucketCount) -> Comparison 
     streams.interleaving_is_reordering(x, y)
   }
 
-  // The smallest accidents can't make the fingerprints collide, in a stream of any length.
+  // When a finding says `:differs`, the streams really differ in that way, and so does each bucket
+  // that it lists.
+  claim if succeeds {
+    result.has_only_real_differences(x, y, a.settings.bucket_count)
+  }
+
+  compare_readings(a, b)
+}
+
+pub fn no_silence(a: Reading, b: Reading) -> Comparison {
+  spec x = stream_of(a.history)
+  spec y = stream_of(b.history)
+  spec bucket_count = a.settings.bucket_count
+
+  // Every fingerprint that differs is reported, whether it's a bucket's or the whole stream's.
+  claim if succeeds { result.reports_unequal_fingerprints(x, y, bucket_count) }
+
+  // If a bucket has more records on one side than on the other, `contents` lists it.
+  claim if succeeds { result.names_every_miscount(x, y, bucket_count) }
+
+  // If the only accident is one changed record, `contents` lists the original's bucket.
   claim every slip: Slip {
     if succeeds and slip.is_change(x, y) {
       result.contents.lists(bucket_for(slip.first.key, bucket_count))
@@ -140,6 +192,8 @@ pub fn compare_sides(a: Side, b: Side, bucket_count: BucketCount) -> Comparison 
     streams.change_shows(slip, x, y, bucket_count)
   }
 
+  // If it's one swap of neighbors, `order` differs, and if they have the same key, `key_order`
+  // lists its bucket.
   claim every slip: Slip {
     if succeeds and slip.is_swap(x, y) {
       result.order is :differs(_)
@@ -151,47 +205,66 @@ pub fn compare_sides(a: Side, b: Side, bucket_count: BucketCount) -> Comparison 
     streams.swap_shows(slip, x, y, bucket_count)
   }
 
-  claim if succeeds { result.has_only_real_differences(x, y, bucket_count) }
-  claim if succeeds { result.names_every_miscount(x, y, bucket_count) }
-  claim if succeeds { result.reports_unequal_fingerprints(x, y, bucket_count) }
-  claim if succeeds { result.lists_buckets_in_order(bucket_count) }
+  // A bucket that one finding lists is listed by the later ones too.
   claim if succeeds { result.has_nested_findings() }
-  claim if succeeds { result.keeps_lists_for(a.allowance, b.allowance) }
-  claim if succeeds { result.names_in_order() }
-  claim if succeeds { result.has_findings_behind_names(bucket_count) }
-  claim if succeeds { result.accounts_for_contents(x, y, bucket_count) }
 
-  // Where nothing differs, a list that's kept is named and empty.
+  // Buckets are listed once each, in ascending order. Only `order` can differ without listing any.
+  claim if succeeds { result.lists_buckets_in_order(bucket_count) }
+
+  compare_readings(a, b)
+}
+
+pub fn sound_lists(a: Reading, b: Reading) -> Comparison {
+  spec x = stream_of(a.history)
+  spec y = stream_of(b.history)
+  spec bucket_count = a.settings.bucket_count
+
+  // `records` is kept just when both sides have the same allowance, above 0. `keys` also needs both
+  // to still track key order.
+  claim if succeeds {
+    result.keeps_lists_for(a.settings.allowance, b.settings.allowance)
+  }
+
+  // If nothing differs, a list that's kept is named and empty.
   claim if succeeds and is_permutation(x, y) { result.records is :not_kept | :probably([]) }
   claim if succeeds and is_interleaving(x, y) { result.keys is :not_kept | :probably([]) }
 
-  (first, second) = (summary_of(a, bucket_count), summary_of(b, bucket_count))
-  proof if a.allowance == b.allowance {
+  // A named list has its entries once each, in ascending order.
+  claim if succeeds { result.names_in_order() }
+
+  // `contents` lists each named record's bucket, and `key_order` lists just the named keys'
+  // buckets.
+  claim if succeeds { result.has_findings_behind_names(bucket_count) }
+
+  // A named `records` accounts for every bucket that `contents` lists. The next promise rests on
+  // it.
+  claim if succeeds { result.accounts_for_contents(x, y, bucket_count) }
+
+  (first, second) = (summary_of(a), summary_of(b))
+  proof if first.bucket_count() == second.bucket_count()
+      and first.allowance() == second.allowance() {
     streamprint.streams_decide_fingerprints(first, second, x, y)
   }
 
   proof streamprint.same_fingerprints_name_nothing(first, second)
-  streamprint.compare(first, second)
+  compare(first, second)
 }
 
-// If the second side is put right just as a list of records says, its contents then match.
-pub fn compare_after_repair(
-  a: Side,
-  b: Side,
-  repaired: Side,
-  bucket_count: BucketCount,
-) -> (Comparison, Comparison) {
+// Compares a with b, and then with b's stream once it's been repaired.
+pub fn compare_after_repair(a: Reading, b: Reading, repaired: Reading) -> (Comparison, Comparison) {
   spec y = stream_of(b.history)
   spec z = stream_of(repaired.history)
+  spec bucket_count = a.settings.bucket_count
 
+  // If the second side is put right just as a named `records` says, `contents` then matches.
   claim if succeeds
       and result.0.records is :probably(surpluses)
       and is_permutation(z + extra_on(:second, surpluses), y + extra_on(:first, surpluses)) {
     result.1.contents is :probably_same
   }
 
-  before = compare_sides(a, b, bucket_count)
-  after = compare_sides(a, repaired, bucket_count)
+  before = sound_lists(a, b)
+  after = sound_lists(a, repaired)
   spec surpluses = if before.records is :probably(named) { named } else { [] }
   spec (extra, lacking) = (extra_on(:second, surpluses), extra_on(:first, surpluses))
   prove if before.records is :probably(_) and is_permutation(z + extra, y + lacking) {
@@ -206,69 +279,64 @@ pub fn compare_after_repair(
   (before, after)
 }
 
-// Compares a with b, and then c with d, which may have been cut, joined and sent in other ways.
-pub fn compare_twice(
-  a: Side,
-  b: Side,
-  c: Side,
-  d: Side,
-  bucket_count: BucketCount,
-) -> (Comparison, Comparison) {
+// Compares a with b, and then c with d, which may have been cut, joined and sent in other ways. So
+// each claim also says that cutting, joining and trips through bytes never change a list.
+pub fn compare_twice(a: Reading, b: Reading, c: Reading, d: Reading) -> (Comparison, Comparison) {
   spec w = stream_of(a.history)
   spec x = stream_of(b.history)
   spec y = stream_of(c.history)
   spec z = stream_of(d.history)
 
-  require a.allowance == c.allowance, b.allowance == d.allowance
+  require a.settings.bucket_count == c.settings.bucket_count
+  require b.settings.bucket_count == d.settings.bucket_count
+  require a.settings.allowance == c.settings.allowance, b.settings.allowance == d.settings.allowance
 
-  // Neither reordering nor a key limit ever changes the contents finding or the records list.
+  // Neither reordering nor a key limit ever changes `records` or `contents`.
   claim if succeeds and is_permutation(w, y) and is_permutation(x, z) {
     result.0.records == result.1.records
   }
 
   claim if succeeds and is_permutation(w, y) and is_permutation(x, z) {
-    every at in 0..bucket_count { result.0.contents.lists(at) == result.1.contents.lists(at) }
+    every at in 0..a.settings.bucket_count {
+      result.0.contents.lists(at) == result.1.contents.lists(at)
+    }
   }
 
-  // Interleaving keys never changes the keys list.
+  // Interleaving different keys never changes `keys`.
   claim if succeeds
       and is_interleaving(w, y)
       and is_interleaving(x, z)
-      and a.tracks_key_order == c.tracks_key_order
-      and b.tracks_key_order == d.tracks_key_order
-      and a.key_limit == c.key_limit
-      and b.key_limit == d.key_limit {
+      and a.settings == c.settings
+      and b.settings == d.settings {
     result.0.keys == result.1.keys
   }
 
-  (first, second) = (summary_of(a, bucket_count), summary_of(b, bucket_count))
-  (third, fourth) = (summary_of(c, bucket_count), summary_of(d, bucket_count))
+  (first, second) = (summary_of(a), summary_of(b))
+  (third, fourth) = (summary_of(c), summary_of(d))
   proof streams.interleaving_keeps_distinct_keys(w, y)
   proof streams.interleaving_keeps_distinct_keys(x, z)
   proof streamprint.streams_decide_fingerprints(first, third, w, y)
   proof streamprint.streams_decide_fingerprints(second, fourth, x, z)
   proof streamprint.fingerprints_decide_lists(first, second, third, fourth)
-  (streamprint.compare(first, second), streamprint.compare(third, fourth))
+  (compare(first, second), compare(third, fourth))
 }
 
-// Within its limit, a stream has the summary that it would have with no limit. Past it, it has that
-// of a tally that was started without key order.
-pub fn summarize_twice(
-  limited: Side,
-  plain: Side,
-  bucket_count: BucketCount,
-) -> (Summary, Summary) {
+// Summarizes a stream with a key limit, and then without one.
+pub fn summarize_twice(limited: Reading, plain: Reading) -> (Summary, Summary) {
   spec x = stream_of(limited.history)
 
+  // Within the limit, the summary is the one that there would be with no limit. Past it, it's that
+  // of a tally that was started without key order.
   claim if succeeds
       and stream_of(plain.history) == x
-      and plain.allowance == limited.allowance
-      and plain.key_limit == no_key_limit
-      and plain.tracks_key_order == limited.keeps_key_order() {
+      and plain.settings.bucket_count == limited.settings.bucket_count
+      and plain.settings.allowance == limited.settings.allowance
+      and plain.settings.key_limit == no_key_limit
+      and plain.settings.tracks_key_order == limited.settings.keeps_key_order(x) {
     identical(result.0, result.1)
   }
 
-  (first, second) = (summary_of(limited, bucket_count), summary_of(plain, bucket_count))
+  (first, second) = (summary_of(limited), summary_of(plain))
   proof streamprint.stream_decides_summary(first, second, x)
   (first, second)
 }
