@@ -66,11 +66,11 @@ pub fn compare(a: Summary, b: Summary) -> Comparison fails DifferentBucketCounts
     fail DifferentBucketCounts { first: count, second: b.buckets.size }
   }
 
-  reordered = buckets_where(count, at => order_differs(a, b, at))
+  reordered = buckets_where(count, at => bucket_differs_in_order(a, b, at))
   comparison = Comparison {
-    contents: finding(buckets_where(count, at => contents_differ(a, b, at))),
+    contents: finding(buckets_where(count, at => bucket_differs_in_contents(a, b, at))),
     key_order: if a.tracks_key_order() and b.tracks_key_order() {
-      finding(buckets_where(count, at => key_order_differs(a, b, at)))
+      finding(buckets_where(count, at => bucket_differs_in_key_order(a, b, at)))
     } else {
       none
     },
@@ -97,24 +97,24 @@ pub fn compare(a: Summary, b: Summary) -> Comparison fails DifferentBucketCounts
 // Each of these three asks the one before, since its own fingerprints might collide where another
 // kind has already shown a difference.
 
-fn contents_differ(a: Summary, b: Summary, at: Size) -> Bool {
+fn bucket_differs_in_contents(a: Summary, b: Summary, at: Size) -> Bool {
   require at < a.buckets.size, a.buckets.size == b.buckets.size
 
   a.buckets[at].contents != b.buckets[at].contents
     or a.buckets[at].order.count != b.buckets[at].order.count
 }
 
-fn key_order_differs(a: Summary, b: Summary, at: Size) -> Bool {
+fn bucket_differs_in_key_order(a: Summary, b: Summary, at: Size) -> Bool {
   require at < a.buckets.size, a.buckets.size == b.buckets.size
 
-  contents_differ(a, b, at)
+  bucket_differs_in_contents(a, b, at)
     or (a.key_order is some(first) and b.key_order is some(second) and first[at] != second[at])
 }
 
-fn order_differs(a: Summary, b: Summary, at: Size) -> Bool {
+fn bucket_differs_in_order(a: Summary, b: Summary, at: Size) -> Bool {
   require at < a.buckets.size, a.buckets.size == b.buckets.size
 
-  key_order_differs(a, b, at) or a.buckets[at].order != b.buckets[at].order
+  bucket_differs_in_key_order(a, b, at) or a.buckets[at].order != b.buckets[at].order
 }
 
 fn buckets_where(count: Size, differs: fn(Size) -> Bool) -> List<Size> {
@@ -246,14 +246,14 @@ pub spec fn Comparison.reports_unequal_fingerprints(
   y: [Record],
   count: BucketCount,
 ) -> Bool {
-  (if streams.orders_differ(x, y) { @order is :differs(_) }) and every at in 0..count {
+  (if streams.order_fingerprints_differ(x, y) { @order is :differs(_) }) and every at in 0..count {
     in_x = in_bucket(x, at, count)
     in_y = in_bucket(y, at, count)
-    (if streams.contents_differ(in_x, in_y) { @contents.lists(at) })
-      and (if @key_order is some(found) and streams.key_orders_differ(in_x, in_y) {
+    (if streams.contents_fingerprints_differ(in_x, in_y) { @contents.lists(at) })
+      and (if @key_order is some(found) and streams.key_order_fingerprints_differ(in_x, in_y) {
         found.lists(at)
       })
-      and (if streams.orders_differ(in_x, in_y) { @order.lists(at) })
+      and (if streams.order_fingerprints_differ(in_x, in_y) { @order.lists(at) })
   }
 }
 

@@ -48,7 +48,7 @@ pub fn Tally.encode(self) -> List<u8> {
   saved = SavedTally {
     order: @order,
     buckets: @buckets,
-    keys: @keys.table().map(table => table.entries()),
+    keys: @keys.table().map(table => table.occupied_slots()),
   }
 
   var body = List<u8>()
@@ -196,7 +196,7 @@ fn SavedTally.key_tracking(self, limit: KeyLimit) -> KeyTracking fails Unreadabl
   slots = @keys else return if limit == no_key_limit { :never_tracked } else { :past_limit(limit) }
   if slots.sum(slot => i128(slot.order.count)) != @order.count { fail Unreadable {} }
 
-  table = KeyTable.of_entries(slots) else fail Unreadable {}
+  table = KeyTable.of_occupied_slots(slots) else fail Unreadable {}
   if table.size > limit { fail Unreadable {} }
   :tracking(table, limit)
 }
@@ -273,8 +273,8 @@ spec fn SavedTally.is_from(self, tally: Tally) -> Bool {
   @order == tally.order
     and @buckets == tally.buckets
     and (@keys is not none) == tally.tracks_key_order()
-    and if @keys is some(entries) and tally.keys is :tracking(table, _) {
-      key_table.are_entries_of(entries, table.slots)
+    and if @keys is some(slots) and tally.keys is :tracking(table, _) {
+      key_table.are_occupied_slots_of(slots, table.slots)
     }
 }
 

@@ -212,27 +212,28 @@ fn KeyTable.merge(edit self, chunk: [Slot], position: Position, limit: KeyLimit)
 }
 
 // Returns the slots that aren't vacant.
-pub fn KeyTable.entries(self) -> List<Slot> {
-  claim are_entries_of(result, @slots)
+pub fn KeyTable.occupied_slots(self) -> List<Slot> {
+  claim are_occupied_slots_of(result, @slots)
 
   proof vacant_slots_can_go(@slots)
   @slots.filter(slot => not slot.is_vacant())
 }
 
-// Builds a table from another's entries. Returns none if a key is there twice, or has no records.
-pub fn KeyTable.of_entries(entries: [Slot]) -> KeyTable? {
-  proved require record_count(entries) <= Int.max_value()
-  claim if are_entries(entries) {
-    result is some(table) and has_same_orders(table.slots, entries)
+// Builds a table from another's occupied slots. Returns none if a key is there twice, or has no
+// records.
+pub fn KeyTable.of_occupied_slots(slots: [Slot]) -> KeyTable? {
+  proved require record_count(slots) <= Int.max_value()
+  claim if are_occupied_slots(slots) {
+    result is some(table) and has_same_orders(table.slots, slots)
   }
 
   claim if result is some(table) {
-    record_count(table.slots) == record_count(entries) and table.size == entries.size
+    record_count(table.slots) == record_count(slots) and table.size == slots.size
   }
 
   var table = KeyTable.new()
-  table.merge(entries, :later, no_key_limit) catch _ { return none }
-  if table.size == entries.size { table } else { none }
+  table.merge(slots, :later, no_key_limit) catch _ { return none }
+  if table.size == slots.size { table } else { none }
 }
 
 // Adds up the keys' polynomials in each bucket. A sum doesn't depend on how keys were interleaved.
@@ -273,12 +274,17 @@ pub fn KeyTable.sketch(self, allowance: Allowance) -> Sketch {
 
   var sketch = Sketch.new(allowance)
   for done, slot in @slots {
-    invariant sketch.allowance == allowance and sketch.holds(key_entries(@slots[..done]))
+    invariant sketch.allowance == allowance and sketch.holds(sketch_entries(@slots[..done]))
 
     if slot.is_vacant() { continue }
     spec before = sketch
     sketch.add(slot.as_entry())
-    proof sketches.entries_of_extended(before, sketch, key_entries(@slots[..done]), slot.as_entry())
+    proof sketches.entries_of_extended(
+      before,
+      sketch,
+      sketch_entries(@slots[..done]),
+      slot.as_entry(),
+    )
   }
 
   sketch
@@ -309,7 +315,7 @@ inline fn store(edit slots: [Slot], at: Size, slot: Slot) {
 fn reserve(edit slots: List<Slot>, wanted: Size) {
   require slots.size > 0
   proved require is_sound(slots)
-  claim is_sound(slots) and has_same_entries(slots, old slots)
+  claim is_sound(slots) and has_same_occupants(slots, old slots)
   claim slots.size >= max(2 * wanted, old slots.size)
 
   while slots.size < 2 * wanted {
@@ -322,11 +328,11 @@ fn reserve(edit slots: List<Slot>, wanted: Size) {
 fn doubled(slots: [Slot]) -> List<Slot> {
   proved require is_sound(slots)
   claim result.size == 2 * slots.size
-  claim is_sound(result) and has_same_entries(result, slots)
+  claim is_sound(result) and has_same_occupants(result, slots)
 
   var larger = vacant_slots(2 * slots.size)
   for done, slot in slots {
-    invariant has_same_entries(larger, slots[..done])
+    invariant has_same_occupants(larger, slots[..done])
 
     proof lookup_in_prefix(slots, done)
     if slot.is_vacant() { continue }
@@ -357,15 +363,15 @@ pub spec fn has_same_orders(a: [Slot], b: [Slot]) -> Bool {
   every key: u64 { lookup(a, key) == lookup(b, key) }
 }
 
-pub spec fn are_entries(entries: [Slot]) -> Bool {
-  has_distinct_keys(entries) and every entry in entries { not entry.is_vacant() }
+pub spec fn are_occupied_slots(slots: [Slot]) -> Bool {
+  has_distinct_keys(slots) and every slot in slots { not slot.is_vacant() }
 }
 
-pub spec fn are_entries_of(entries: [Slot], slots: [Slot]) -> Bool {
-  are_entries(entries)
-    and has_same_orders(entries, slots)
-    and record_count(entries) == record_count(slots)
-    and entries.size == key_count(slots)
+pub spec fn are_occupied_slots_of(kept: [Slot], slots: [Slot]) -> Bool {
+  are_occupied_slots(kept)
+    and has_same_orders(kept, slots)
+    and record_count(kept) == record_count(slots)
+    and kept.size == key_count(slots)
 }
 
 // Whether each key has its records from the first slots, and then those from the second.

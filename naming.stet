@@ -41,7 +41,7 @@ fn named_records(a: Summary, b: Summary) -> Listing<Surplus> {
     are_in_record_order(surpluses)
       and is_made_up_by(a.buckets, b.buckets, surpluses)
       and every surplus in surpluses {
-        contents_differ(a, b, bucket_for(surplus.record.key, a.buckets.size))
+        bucket_differs_in_contents(a, b, bucket_for(surplus.record.key, a.buckets.size))
       }
   }
 
@@ -56,8 +56,9 @@ fn named_records(a: Summary, b: Summary) -> Listing<Surplus> {
     copies: entry.copies.abs(),
   })
 
-  is_backed =
-    surpluses.all(surplus => contents_differ(a, b, bucket_of(surplus.record.key, a.buckets.size)))
+  is_backed = surpluses.all(
+    surplus => bucket_differs_in_contents(a, b, bucket_of(surplus.record.key, a.buckets.size))
+  )
   if is_backed and puts_right(a.buckets, b.buckets, surpluses) {
     :probably(surpluses)
   } else {
@@ -104,7 +105,7 @@ fn named_keys(a: Summary, b: Summary) -> Listing<u64> {
       or not b.tracks_key_order())
   claim if result is :probably(keys) {
     are_in_key_order(keys) and every at in 0..a.buckets.size {
-      has_key_in(keys, at, a.buckets.size) == key_order_differs(a, b, at)
+      has_key_in(keys, at, a.buckets.size) == bucket_differs_in_key_order(a, b, at)
     }
   }
 
@@ -116,14 +117,14 @@ fn named_keys(a: Summary, b: Summary) -> Listing<u64> {
   if entries.any(entry => entry.record.hash != 0) { return :gave_up }  // These aren't keys.
 
   keys = entries.map(entry => entry.record.key)
-  if fill_differing_buckets(a, b, keys) { :probably(keys) } else { :gave_up }
+  if are_in_just_the_differing_buckets(a, b, keys) { :probably(keys) } else { :gave_up }
 }
 
 // Whether the buckets that these keys are in are just those whose key order differs.
-fn fill_differing_buckets(a: Summary, b: Summary, keys: [u64]) -> Bool {
+fn are_in_just_the_differing_buckets(a: Summary, b: Summary, keys: [u64]) -> Bool {
   require a.buckets.size == b.buckets.size
   claim result == every at in 0..a.buckets.size {
-    has_key_in(keys, at, a.buckets.size) == key_order_differs(a, b, at)
+    has_key_in(keys, at, a.buckets.size) == bucket_differs_in_key_order(a, b, at)
   }
 
   var has_key = List.filled(a.buckets.size, false)
@@ -135,7 +136,7 @@ fn fill_differing_buckets(a: Summary, b: Summary, keys: [u64]) -> Bool {
     has_key[bucket_of(key, a.buckets.size)] = true
   }
 
-  every at in 0..a.buckets.size { has_key[at] == key_order_differs(a, b, at) }
+  every at in 0..a.buckets.size { has_key[at] == bucket_differs_in_key_order(a, b, at) }
 }
 
 // The claims here and on `compare` are written in terms of these definitions, which are never
@@ -174,10 +175,10 @@ pub spec fn Comparison.accounts_for_contents(
 ) -> Bool {
   every at in 0..count {
     (if @contents.lists(at) {
-      streams.contents_differ(in_bucket(x, at, count), in_bucket(y, at, count))
+      streams.contents_fingerprints_differ(in_bucket(x, at, count), in_bucket(y, at, count))
     })
       and if @records is :probably(surpluses) {
-        not streams.contents_differ(
+        not streams.contents_fingerprints_differ(
           in_bucket(x + extra_on(:second, surpluses), at, count),
           in_bucket(y + extra_on(:first, surpluses), at, count),
         )

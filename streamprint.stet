@@ -331,10 +331,10 @@ pub spec fn Summary.describes(self, stream: [Record]) -> Bool {
   is_order_of(@order, stream)
     and are_buckets_of(@buckets, stream)
     and (if @key_order is some(sums) { streams.are_key_orders_of(sums, stream) })
-    and if @sketches is some(kept) { kept.describe(stream) }
+    and if @sketches is some(kept) { kept.describes(stream) }
 }
 
-spec fn Sketches.describe(self, stream: [Record]) -> Bool {
+spec fn Sketches.describes(self, stream: [Record]) -> Bool {
   @records.holds_records(stream)
     and if @keys is some(sketch) { key_table.is_key_sketch_of(sketch, stream) }
 }

@@ -108,15 +108,15 @@ pub spec fn are_key_orders_of(sums: [Residue], stream: [Record]) -> Bool {
 
 // Whether each kind of fingerprint tells two streams apart.
 
-pub spec fn contents_differ(a: [Record], b: [Record]) -> Bool {
+pub spec fn contents_fingerprints_differ(a: [Record], b: [Record]) -> Bool {
   a.size != b.size or contents_value(a) != contents_value(b)
 }
 
-pub spec fn key_orders_differ(a: [Record], b: [Record]) -> Bool {
+pub spec fn key_order_fingerprints_differ(a: [Record], b: [Record]) -> Bool {
   key_order_total(a) % modulus != key_order_total(b) % modulus
 }
 
-pub spec fn orders_differ(a: [Record], b: [Record]) -> Bool {
+pub spec fn order_fingerprints_differ(a: [Record], b: [Record]) -> Bool {
   a.size != b.size or order_value(a) != order_value(b)
 }
 

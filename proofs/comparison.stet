@@ -13,16 +13,17 @@ proof fn differences_are_real(
 
   require a.describes(x), b.describes(y), a.buckets.size == b.buckets.size
   require if comparison.contents is :differs(buckets) {
-    buckets.size > 0 and every at in buckets { at < count and contents_differ(a, b, at) }
+    buckets.size > 0 and every at in buckets { at < count and bucket_differs_in_contents(a, b, at) }
   }
 
   require if comparison.key_order is some(:differs(buckets)) {
-    buckets.size > 0 and every at in buckets { at < count and key_order_differs(a, b, at) }
+    buckets.size > 0
+      and every at in buckets { at < count and bucket_differs_in_key_order(a, b, at) }
   }
 
   require if comparison.order is :differs(buckets) {
     (buckets.size > 0 or a.order != b.order)
-      and every at in buckets { at < count and order_differs(a, b, at) }
+      and every at in buckets { at < count and bucket_differs_in_order(a, b, at) }
   }
 
   claim comparison.has_only_real_differences(x, y, count)
@@ -54,13 +55,15 @@ proof fn bucket_differences_are_real(a: Summary, b: Summary, x: [Record], y: [Re
 
   spec in_x = in_bucket(x, at, a.buckets.size)
   spec in_y = in_bucket(y, at, a.buckets.size)
-  claim if contents_differ(a, b, at) { not is_permutation(in_x, in_y) and not is_permutation(x, y) }
+  claim if bucket_differs_in_contents(a, b, at) {
+    not is_permutation(in_x, in_y) and not is_permutation(x, y)
+  }
 
-  claim if key_order_differs(a, b, at) {
+  claim if bucket_differs_in_key_order(a, b, at) {
     not is_interleaving(in_x, in_y) and not is_interleaving(x, y)
   }
 
-  claim if order_differs(a, b, at) { in_x != in_y and x != y }
+  claim if bucket_differs_in_order(a, b, at) { in_x != in_y and x != y }
 
   // Streams with other contents can't have the same key order.
   if is_interleaving(x, y) { streams.interleaving_is_reordering(x, y) }

@@ -7,12 +7,12 @@ import ../streams { is_interleaving }
 spec data Slots { slots: List<Slot> }
 
 spec fn Slots.are_behind(self, sketch: Sketch, stream: [Record]) -> Bool {
-  has_distinct_keys(@slots) and are_keys_of(@slots, stream) and sketch.holds(key_entries(@slots))
+  has_distinct_keys(@slots) and are_keys_of(@slots, stream) and sketch.holds(sketch_entries(@slots))
 }
 
 spec fn occupied(slots: [Slot]) -> [Slot] { slots.filter(slot => not slot.is_vacant()) }
 
-spec fn key_entries(slots: [Slot]) -> [Entry] { occupied(slots).map(slot => slot.as_entry()) }
+spec fn sketch_entries(slots: [Slot]) -> [Entry] { occupied(slots).map(slot => slot.as_entry()) }
 
 proof fn copies_of_slot(slots: [Slot], slot: Slot) {
   require has_distinct_keys(slots)
@@ -24,7 +24,7 @@ proof fn copies_of_slot(slots: [Slot], slot: Slot) {
 
 proof fn same_keys_give_same_entries(a: [Slot], b: [Slot]) {
   require has_distinct_keys(a), has_distinct_keys(b), has_same_orders(a, b)
-  claim is_permutation(key_entries(a), key_entries(b))
+  claim is_permutation(sketch_entries(a), sketch_entries(b))
 
   prove every slot in occupied(a) + occupied(b) {
     occupied(a).count_of(slot) == occupied(b).count_of(slot)
@@ -47,6 +47,11 @@ pub proof fn interleaving_keeps_sketch(first: Sketch, second: Sketch, x: [Record
     }
   } by {
     same_keys_give_same_entries(a.slots, b.slots)
-    sketches.reordering_keeps_sketch(first, second, key_entries(a.slots), key_entries(b.slots))
+    sketches.reordering_keeps_sketch(
+      first,
+      second,
+      sketch_entries(a.slots),
+      sketch_entries(b.slots),
+    )
   }
 }

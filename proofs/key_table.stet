@@ -8,7 +8,7 @@ spec fn new_key_count(slots: [Slot], next: [Slot]) -> Int {
   next.count(slot => not slot.is_vacant() and lookup(slots, slot.key).count == 0)
 }
 
-spec fn has_same_entries(a: [Slot], b: [Slot]) -> Bool {
+spec fn has_same_occupants(a: [Slot], b: [Slot]) -> Bool {
   key_count(a) == key_count(b) and record_count(a) == record_count(b) and has_same_orders(a, b)
 }
 
@@ -157,7 +157,7 @@ proof fn counts_in_prefix(slots: [Slot], next: [Slot], at: Int) {
 
 proof fn vacant_slots_can_go(slots: [Slot]) {
   require has_distinct_keys(slots)
-  claim are_entries_of(slots.filter(slot => not slot.is_vacant()), slots)
+  claim are_occupied_slots_of(slots.filter(slot => not slot.is_vacant()), slots)
 
   if slots.last() is some(last) {
     earlier = slots[..slots.size - 1]

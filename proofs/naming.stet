@@ -64,7 +64,7 @@ proof fn extras_even_out(
 ) {
   require are_buckets_of(first, x), are_buckets_of(second, y), 0 <= at < first.size
   require is_made_up_by(first, second, surpluses)
-  claim not streams.contents_differ(
+  claim not streams.contents_fingerprints_differ(
     in_bucket(x + extra_on(:second, surpluses), at, first.size),
     in_bucket(y + extra_on(:first, surpluses), at, first.size),
   )
@@ -83,7 +83,7 @@ proof fn contents_are_accounted_for(
 
   require a.describes(x), b.describes(y), a.buckets.size == b.buckets.size
   require every at in 0..count {
-    if comparison.contents.lists(at) { contents_differ(a, b, at) }
+    if comparison.contents.lists(at) { bucket_differs_in_contents(a, b, at) }
   }
 
   require if comparison.records is :probably(surpluses) {
@@ -94,7 +94,7 @@ proof fn contents_are_accounted_for(
 
   if comparison.records is :probably(surpluses) {
     prove every at in 0..count {
-      not streams.contents_differ(
+      not streams.contents_fingerprints_differ(
         in_bucket(x + extra_on(:second, surpluses), at, count),
         in_bucket(y + extra_on(:first, surpluses), at, count),
       )

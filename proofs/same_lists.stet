@@ -6,7 +6,7 @@ part of streamprint
 internal spec fn Summary.has_contents_of(self, other: Summary) -> Bool {
   @buckets.size == other.buckets.size
     and identical(@sketches?.records, other.sketches?.records)
-    and every at in 0..@buckets.size { not contents_differ(self, other, at) }
+    and every at in 0..@buckets.size { not bucket_differs_in_contents(self, other, at) }
 }
 
 // The same, for a list of keys.
@@ -26,8 +26,8 @@ internal proof fn streams_decide_fingerprints(a: Summary, b: Summary, x: [Record
 
   if is_interleaving(x, y) { streams.interleaving_is_reordering(x, y) }
   prove every at in 0..a.buckets.size {
-    (if is_permutation(x, y) { not contents_differ(a, b, at) })
-      and if is_interleaving(x, y) { not key_order_differs(a, b, at) }
+    (if is_permutation(x, y) { not bucket_differs_in_contents(a, b, at) })
+      and if is_interleaving(x, y) { not bucket_differs_in_key_order(a, b, at) }
   } by {
     bucket_differences_are_real(a, b, x, y, at)
   }

@@ -6,7 +6,7 @@ pub proof fn change_shows(slip: Slip, x: [Record], y: [Record], count: BucketCou
   require slip.is_change(x, y)
 
   spec at = bucket_for(slip.first.key, count)
-  claim contents_differ(in_bucket(x, at, count), in_bucket(y, at, count))
+  claim contents_fingerprints_differ(in_bucket(x, at, count), in_bucket(y, at, count))
 }
 
 pub proof fn swap_shows(slip: Slip, x: [Record], y: [Record], count: BucketCount) {
@@ -14,9 +14,9 @@ pub proof fn swap_shows(slip: Slip, x: [Record], y: [Record], count: BucketCount
 
   spec key = slip.first.key
   spec at = bucket_for(key, count)
-  claim orders_differ(x, y)
+  claim order_fingerprints_differ(x, y)
   claim if slip.second.key == key {
-    key_orders_differ(in_bucket(x, at, count), in_bucket(y, at, count))
+    key_order_fingerprints_differ(in_bucket(x, at, count), in_bucket(y, at, count))
   }
 
   swap_changes_order(slip.before, slip.first, slip.second, slip.after)
@@ -34,7 +34,7 @@ proof fn swap_changes_key_order(before: [Record], a: Record, b: Record, after: [
 
   spec x = before + [a, b] + after
   spec y = before + [b, a] + after
-  claim key_orders_differ(x, y)
+  claim key_order_fingerprints_differ(x, y)
 
   total_without_key(x, a.key)
   total_without_key(y, a.key)

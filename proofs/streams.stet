@@ -150,8 +150,11 @@ pub proof fn repair_keeps_contents(
   count: BucketCount,
 ) {
   require is_permutation(b + added, both)
-  require not contents_differ(in_bucket(a + added, bucket, count), in_bucket(both, bucket, count))
-  claim not contents_differ(in_bucket(a, bucket, count), in_bucket(b, bucket, count))
+  require not contents_fingerprints_differ(
+    in_bucket(a + added, bucket, count),
+    in_bucket(both, bucket, count),
+  )
+  claim not contents_fingerprints_differ(in_bucket(a, bucket, count), in_bucket(b, bucket, count))
 
   reordering_keeps_contents(in_bucket(b + added, bucket, count), in_bucket(both, bucket, count))
 }
