@@ -2,8 +2,8 @@
 // these, but they show how the three findings may disagree.
 
 import ./streamprint { Comparison, Finding, Record, Surplus, Tally }
+import ./mixing
 import ./polynomial { base }
-import ./record as records
 import ./residue { Residue, modulus }
 import ./test/helpers { compared }
 
@@ -18,14 +18,14 @@ fn weighing(weight: Residue, key: u64 = 1) -> Record {
   var n = weight ^ (weight >> 31) ^ (weight >> 62)
   n = n *% 0x3196_42b2_d24d_8ec3
   n = (n ^ (n >> 27) ^ (n >> 54)) *% 0x96de_1b17_3f11_9089
-  record = Record { key, hash: (n ^ (n >> 30) ^ (n >> 60)) -% records.scrambled(key) }
-  expect records.weight(record) == weight
+  record = Record { key, hash: (n ^ (n >> 30) ^ (n >> 60)) -% mixing.scrambled(key) }
+  expect mixing.weight(record) == weight
   record
 }
 
 test "losing a record that weighs nothing shows in every finding" {
   weightless = Record { key: 0x95f6_1998_0c43_36f8, hash: 0 }
-  expect records.weight(weightless) == 0
+  expect mixing.weight(weightless) == 0
   expect compared([weightless], [], one_bucket)
     == Comparison { contents: differs, key_order: differs, order: differs }
 }

@@ -107,20 +107,15 @@ pub fn Summary.decode(encoded: [u8]) -> Summary fails Unreadable {
   body = without_checksum(encoded, summary_seed)
   var at = 0
   saved = read_part<SavedSummary>(body, edit at)
-  sketched = read_optional_last_part<Sketches>(body[at..])
+  sketches = read_optional_last_part<Sketches>(body[at..])
 
   if not buckets_add_up(saved.buckets, saved.order) { fail Unreadable {} }
   if saved.key_order is some(sums) and sums.size != saved.buckets.size { fail Unreadable {} }
-  if sketched is some(kept) and (kept.keys is none) != (saved.key_order is none) {
+  if sketches is some(kept) and (kept.keys is none) != (saved.key_order is none) {
     fail Unreadable {}
   }
 
-  Summary {
-    order: saved.order,
-    buckets: saved.buckets,
-    key_order: saved.key_order,
-    sketches: sketched,
-  }
+  Summary { order: saved.order, buckets: saved.buckets, key_order: saved.key_order, sketches }
 }
 
 // Reads the limit that a tally's body may start with, and moves `at` past it.

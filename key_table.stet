@@ -6,10 +6,11 @@
 part proofs/key_table, proofs/key_order, proofs/key_sketch, proofs/key_limit
 
 import splitmix
+import ./mixing
 import ./polynomial { Polynomial }
-import ./record as records { BucketCount, Record }
+import ./record { BucketCount, Record }
 import ./residue { Residue, modulus }
-import ./sketch as sketches { Allowance, Entry, Sketch }
+import ./sketch { Allowance, Entry, Sketch, entries_of_extended }
 import ./streams { Stream, are_key_orders_of }
 
 // A key, and the fingerprint of its records. A slot with no records is vacant.
@@ -51,7 +52,7 @@ inline fn home(key: u64, slot_count: Size) -> Size {
   proved require slot_count.is_power_of_two()
   claim result < slot_count
 
-  Size(records.scrambled(key) & u64(slot_count - 1))
+  Size(mixing.scrambled(key) & u64(slot_count - 1))
 }
 
 // Returns the key's slot, or else the vacant one where it belongs.
@@ -256,7 +257,7 @@ pub fn KeyTable.bucket_sums(self, bucket_count: BucketCount) -> List<Residue> {
     }
 
     if slot.is_vacant() { continue }
-    at = records.bucket_of(slot.key, bucket_count)
+    at = mixing.bucket_of(slot.key, bucket_count)
     sums[at] = residue.add(sums[at], slot.order.value)
   }
 
@@ -279,12 +280,7 @@ pub fn KeyTable.sketch(self, allowance: Allowance) -> Sketch {
     if slot.is_vacant() { continue }
     spec before = sketch
     sketch.add(slot.as_entry())
-    proof sketches.entries_of_extended(
-      before,
-      sketch,
-      sketch_entries(@slots[..done]),
-      slot.as_entry(),
-    )
+    proof entries_of_extended(before, sketch, sketch_entries(@slots[..done]), slot.as_entry())
   }
 
   sketch
@@ -293,7 +289,7 @@ pub fn KeyTable.sketch(self, allowance: Allowance) -> Sketch {
 // A key's fingerprint is mixed down to 63 bits, and goes in as its number of copies. As the hash,
 // it would leave two entries for a key that both sides have, and use up twice the allowance.
 fn Slot.as_entry(self) -> Entry {
-  digest = splitmix.mix(records.scrambled(u64(@order.count)) +% @order.value)
+  digest = splitmix.mix(mixing.scrambled(u64(@order.count)) +% @order.value)
   Entry { record: Record { key: @key, hash: 0 }, copies: Int(digest >> 1) }
 }
 

@@ -101,7 +101,7 @@ test "keys that follow a pattern, or all share a bucket, don't pile up" {
   bucket_count = each(1, 16)
   var table = KeyTable.new(), key: u64 = 0
   while table.size < 2048 {
-    if records.bucket_of(key, bucket_count) == 0 { table.add(key, 7, no_key_limit) }
+    if mixing.bucket_of(key, bucket_count) == 0 { table.add(key, 7, no_key_limit) }
     key += stride
   }
 

@@ -1,7 +1,7 @@
 // Whether a tally tracks the order within each key, and which tallies may therefore be joined.
 
 import ./key_table { KeyLimit, KeyTable, no_key_limit }
-import ./record as records { Record }
+import ./record { Record }
 import ./residue { Residue }
 import ./streams { Stream, fits_limit }
 

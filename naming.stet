@@ -88,7 +88,7 @@ fn puts_right(first: [Bucket], second: [Bucket], surpluses: [Surplus]) -> Bool {
     at = bucket_of(surplus.record.key, first.size)
     times = u64(surplus.shortfall().floor_mod(Int(modulus)))
     counts[at] += surplus.shortfall()
-    sums[at] = residue.multiply_add(times, records.weight(surplus.record), sums[at])
+    sums[at] = residue.multiply_add(times, mixing.weight(surplus.record), sums[at])
   }
 
   every at, bucket in first {
@@ -198,9 +198,7 @@ spec fn copies_of(record: Record, count: Int) -> [Record] {
 }
 
 spec fn are_in_record_order(surpluses: [Surplus]) -> Bool {
-  every at in 1..surpluses.size {
-    records.is_before(surpluses[at - 1].record, surpluses[at].record)
-  }
+  every at in 1..surpluses.size { is_before(surpluses[at - 1].record, surpluses[at].record) }
 }
 
 spec fn are_in_key_order(keys: [u64]) -> Bool {

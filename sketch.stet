@@ -9,7 +9,8 @@
 part proofs/sketch
 
 import bytes { Bytes }
-import ./record as records { Record }
+import ./mixing
+import ./record { Record, is_before }
 
 // How many differences a sketch is built to name.
 pub type Allowance = Int where 0 <= it <= 100_000
@@ -27,7 +28,7 @@ inline fn Cell.of(entry: Entry) -> Cell {
     copies: entry.copies,
     keys: copies *% i128(entry.record.key),
     hashes: copies *% i128(entry.record.hash),
-    signatures: copies *% i128(records.signature(entry.record)),
+    signatures: copies *% i128(mixing.signature(entry.record)),
   }
 }
 
@@ -92,7 +93,7 @@ inline fn places(record: Record, cell_count: Size) -> [Size; row_count] {
   claim result[0] < result[1] < result[2] < result[3]
 
   width = u64(cell_count / row_count)
-  var found: [Size; row_count] = [0; row_count], fraction = records.signature(record)
+  var found: [Size; row_count] = [0; row_count], fraction = mixing.signature(record)
   for row in 0..row_count {
     invariant every done in 0..row { done * width <= found[done] < (done + 1) * width }
 
@@ -138,9 +139,7 @@ pub fn Sketch.differences(self, other: Sketch) -> List<Entry>? {
   }
 
   claim if result is some(entries) {
-    every at in 1..entries.size {
-      records.is_before(entries[at - 1].record, entries[at].record)
-    }
+    every at in 1..entries.size { is_before(entries[at - 1].record, entries[at].record) }
   }
 
   claim if identical(self, other) { result is some([]) }

@@ -19,15 +19,16 @@ part proofs/same_lists
 
 import ./key_table { KeyTable }
 import ./key_tracking { KeyTracking }
+import ./mixing
 import ./polynomial { Count, Polynomial }
-import ./record as records
+import ./record { is_before }
 import ./residue { Residue, modulus }
-import ./sketch as sketches { Entry, Sketch }
+import ./sketch { Entry, Sketch, records_of_extended, records_of_joined }
 import ./streams { bucket_for, contents_value, in_bucket, is_interleaving, is_order_of }
 
-pub type Record = records.Record
-pub type BucketCount = records.BucketCount
-pub type Allowance = sketches.Allowance
+pub type Record = record.Record
+pub type BucketCount = record.BucketCount
+pub type Allowance = sketch.Allowance
 pub type KeyLimit = key_table.KeyLimit
 
 pub const default_bucket_count: BucketCount = 256
@@ -41,7 +42,7 @@ pub const no_key_limit: KeyLimit = key_table.no_key_limit
 pub fn bucket_of(key: u64, bucket_count: BucketCount) -> Size {
   claim result < bucket_count and result == streams.bucket_for(key, bucket_count)
 
-  records.bucket_of(key, bucket_count)
+  mixing.bucket_of(key, bucket_count)
 }
 
 // The fingerprints of the records in one bucket of keys. `contents` is the sum of their weights.
@@ -171,12 +172,12 @@ pub inline fn Tally.add(edit self, record: Record) {
   } by {
     buckets_of_extended(old @buckets, @buckets, stream.records, record)
     if (old @sketch) is some(before) and @sketch is some(after) {
-      sketches.records_of_extended(before, after, stream.records, record)
+      records_of_extended(before, after, stream.records, record)
     }
   }
 
-  weight = records.weight(record)
-  at = records.bucket_of(record.key, @buckets.size)
+  weight = mixing.weight(record)
+  at = mixing.bucket_of(record.key, @buckets.size)
   @order = @order.extended(weight)
   @buckets[at] = @buckets[at].extended(weight)
   @keys.add(record, weight)
@@ -240,7 +241,7 @@ pub fn Tally.join(edit self, take next: Tally) fails JoinError {
       streams.order_of_joined(old @order, later.order, @order, a.records, b.records)
       buckets_of_joined(old @buckets, later.buckets, @buckets, a.records, b.records)
       if (old @sketch) is some(first) and later.sketch is some(second) and @sketch is some(both) {
-        sketches.records_of_joined(first, second, both, a.records, b.records)
+        records_of_joined(first, second, both, a.records, b.records)
       }
     }
   }

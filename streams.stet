@@ -3,8 +3,9 @@
 
 part proofs/streams, proofs/slips, proofs/distinct_keys
 
+import ./mixing
 import ./polynomial { Polynomial, base }
-import ./record as records { BucketCount, Record }
+import ./record { BucketCount, Record }
 import ./residue { Residue, modulus }
 
 // A stream of any length, even one that's too long for a list in memory.
@@ -15,7 +16,7 @@ pub spec fn weight_of(record: Record) -> Int {
 
   claim 0 <= result < modulus
 
-  records.weight(record)
+  mixing.weight(record)
 }
 
 pub spec fn bucket_for(key: u64, bucket_count: BucketCount) -> Int {
@@ -23,7 +24,7 @@ pub spec fn bucket_for(key: u64, bucket_count: BucketCount) -> Int {
 
   claim 0 <= result < bucket_count
 
-  records.bucket_of(key, bucket_count)
+  mixing.bucket_of(key, bucket_count)
 }
 
 pub spec fn in_bucket(stream: [Record], bucket: Int, bucket_count: BucketCount) -> [Record] {

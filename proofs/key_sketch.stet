@@ -2,6 +2,7 @@
 
 part of key_table
 
+import ../sketch { reordering_keeps_sketch }
 import ../streams { is_interleaving }
 
 spec data Slots { slots: List<Slot> }
@@ -47,11 +48,6 @@ pub proof fn interleaving_keeps_sketch(first: Sketch, second: Sketch, x: [Record
     }
   } by {
     same_keys_give_same_entries(a.slots, b.slots)
-    sketches.reordering_keeps_sketch(
-      first,
-      second,
-      sketch_entries(a.slots),
-      sketch_entries(b.slots),
-    )
+    reordering_keeps_sketch(first, second, sketch_entries(a.slots), sketch_entries(b.slots))
   }
 }

@@ -2,6 +2,8 @@
 
 part of streamprint
 
+import ../sketch { reordering_records_keeps_sketch }
+
 // Whether two summaries have all the same fingerprints that a list of records is drawn from.
 internal spec fn Summary.has_contents_of(self, other: Summary) -> Bool {
   @buckets.size == other.buckets.size
@@ -33,7 +35,7 @@ internal proof fn streams_decide_fingerprints(a: Summary, b: Summary, x: [Record
   }
 
   if a.sketches is some(first) and b.sketches is some(second) and is_permutation(x, y) {
-    sketches.reordering_records_keeps_sketch(first.records, second.records, x, y)
+    reordering_records_keeps_sketch(first.records, second.records, x, y)
     if first.keys is some(one) and second.keys is some(other) and is_interleaving(x, y) {
       key_table.interleaving_keeps_sketch(one, other, x, y)
     }
