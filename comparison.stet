@@ -33,12 +33,6 @@ pub data Comparison {
 // Two summaries can only be compared if they divide their keys in the same way.
 pub data DifferentBucketCounts { first: BucketCount, second: BucketCount }
 
-DifferentBucketCounts is Shown {
-  fn text(self) -> Text {
-    "one summary has {@first} buckets and the other has {@second}"
-  }
-}
-
 pub fn compare(a: Summary, b: Summary) -> Comparison fails DifferentBucketCounts {
   claim fails == (a.bucket_count() != b.bucket_count())
   claim if succeeds {
@@ -135,68 +129,6 @@ fn buckets_where(count: Size, differs: fn(Size) -> Bool) -> List<Size> {
 
 fn finding(take buckets: List<Size>) -> Finding {
   if buckets.is_empty() { :probably_same } else { :differs(buckets) }
-}
-
-// Says in one line what the most serious difference is, and then what each list has to add.
-Comparison is Shown {
-  fn text(self) -> Text {
-    claim result.starts_with(@headline())
-
-    @headline()
-      + listing_text("records", @records, surplus => "{surplus}")
-      + listing_text("keys", @keys, key => "{key}")
-  }
-}
-
-fn Comparison.headline(self) -> Text {
-  // Workers that split by key ignore `order`, so they have to be told what's known of key order.
-  claim if @contents is :probably_same and @order is :differs(_) {
-    match @key_order {
-      some(:differs(_)) => result.starts_with("key order differs")
-      some(:probably_same) => result.ends_with("key order probably match")
-      none => result.ends_with("; key order wasn't checked")
-    }
-  }
-
-  if @contents is :differs(buckets) { return "contents differ{place(buckets)}" }
-
-  match (@key_order, @order) {
-    (some(:differs(buckets)), _) => "key order differs{place(buckets)}; contents probably match"
-    (some(:probably_same), :differs(_)) => "order differs; contents and key order probably match"
-    (none, :differs(buckets)) =>
-      "order differs{place(buckets)}; contents probably match; key order wasn't checked"
-    (_, :probably_same) => "contents and order probably match"
-  }
-}
-
-const max_items_shown = 10
-
-fn listing_text<Item>(title: Str, listing: Listing<Item>, describe: fn(Item) -> Text) -> Text {
-  match listing {
-    :not_kept | :probably([]) => ""
-    :gave_up => "\nthe list of {title} gave up, and a larger allowance may help"
-    :probably(items) => {
-      shown = items.first_items(max_items_shown)
-      var text = "\n{title}, probably:"
-      for item in shown { text.add("\n  {describe(item)}") }
-      if items.size > shown.size {
-        text.add("\n  and {(items.size - shown.size).with_commas()} more")
-      }
-
-      text
-    }
-  }
-}
-
-const max_buckets_shown = 10
-
-fn place(buckets: [Size]) -> Text {
-  if buckets.is_empty() { return "" }
-
-  noun = if buckets.size == 1 { "bucket" } else { "buckets" }
-  shown = buckets.first_items(max_buckets_shown)
-  rest = if buckets.size > shown.size { " and {buckets.size - shown.size} more" } else { "" }
-  " in {noun} {shown.map(at => "{at}").join(", ")}{rest}"
 }
 
 // The claims above are written in terms of these definitions, which are never compiled.

@@ -27,12 +27,6 @@ import ./key_table { Slot }
 // The bytes were damaged, or didn't come from the matching `encode`.
 pub data Unreadable {}
 
-Unreadable is Shown {
-  fn text(self) -> Text {
-    "the fingerprint's bytes are damaged, or are of another kind"
-  }
-}
-
 data SavedTally is Bytes { order: Polynomial, buckets: List<Bucket>, keys: List<Slot>? }
 data SavedSummary is Bytes { order: Polynomial, buckets: List<Bucket>, key_order: List<Residue>? }
 

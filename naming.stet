@@ -23,12 +23,6 @@ pub type Copies = Int where it >= 1
 // A record that one side holds more often than the other, and how many more copies that side has.
 pub data Surplus { record: Record, side: Side, copies: Copies }
 
-Surplus is Shown {
-  fn text(self) -> Text {
-    "({@record.key}, {@record.hash}): the {@side.name} has {@copies.with_commas()} more"
-  }
-}
-
 // How many copies the second side has to gain to catch up, which is negative if it has too many.
 fn Surplus.shortfall(self) -> Int {
   if @side is :first { @copies } else { -@copies }

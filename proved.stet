@@ -3,7 +3,7 @@
 //
 // It follows "What's proved" in README.md, and each promise there is the comment on its claim here.
 // The promises about a single call are claims on that call:
-// - The text: `Comparison.headline`.
+// - The text: `Comparison.headline`, in text.stet.
 // - Bytes: `encode` and `decode`, of Tally and of Summary.
 // - Failures: `Tally.join` and `compare`.
 // - Ending without a panic: the `must` lines of streamprint.stet.

@@ -12,6 +12,7 @@ must terminate
 part comparison
 part encoding
 part naming
+part text
 part proofs/buckets
 part proofs/comparison
 part proofs/naming
@@ -100,23 +101,6 @@ pub type JoinError =
   | too_many_records
   | different_allowances(Allowance, Allowance)
   | different_key_limits(KeyLimit?, KeyLimit?)
-
-JoinError is Shown {
-  fn text(self) -> Text {
-    match self {
-      :different_bucket_counts => "the tallies have different numbers of buckets"
-      :different_key_tracking => "only one of the tallies tracks key order"
-      :too_many_records => "the tallies have more than 2^63 - 1 records between them"
-      :different_allowances(first, second) => "the tallies have allowances of {first} and {second}"
-      :different_key_limits(first, second) =>
-        "the first tally has {limit_text(first)}, and the second has {limit_text(second)}"
-    }
-  }
-}
-
-fn limit_text(limit: KeyLimit?) -> Text {
-  if limit is some(most) { "a key limit of {most}" } else { "no key limit" }
-}
 
 // Starts an empty tally. More buckets narrow a difference down further, and take 24 bytes each.
 //
