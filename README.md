@@ -8,29 +8,52 @@ catches accidents, and is no defense against deliberate forgery.
 ## Using it
 Add it to a Stet project with `stet add PATH/TO/streamprint local/streamprint`.
 
+This is demo/check_copy.stet.
+
 ```stet
-import local/streamprint { Record, Tally }
+import local/streamprint { Record, Summary, Tally }
+import xxh
+
+data Event { account: Text, text: Text }
+
+// Both sides have to hash an event, and its key, in the same way.
+fn record_of(event: Event) -> Record {
+  Record { key: xxh.xxh64(event.account), hash: xxh.xxh64(event.text) }
+}
+
+// Each chunk could be read by a worker of its own. Their tallies are joined in the chunks' order.
+fn summarize(events: [Event], chunk_size: Int) -> Summary {
+  var whole = Tally.new()
+  for chunk in events.chunks(chunk_size) {
+    var tally = Tally.new()
+    tally.add_all(chunk.map(record_of))
+    whole.join(tally)
+  }
+
+  whole.summary()
+}
+
+fn check(title: Str, source: Summary, copied: [Event]) {
+  Console.print("{title}: {streamprint.compare(source, summarize(copied, chunk_size: 2))}")
+}
 
 fn main() {
-  // A record is the hash of its key and the hash of its contents.
-  opened = Record { key: 1, hash: 0xa1 }
-  closed = Record { key: 1, hash: 0xa2 }
-  other = Record { key: 2, hash: 0xb1 }
+  ann_opened = Event { account: "ann", text: "opened" }
+  ann_closed = Event { account: "ann", text: "closed" }
+  bo_opened = Event { account: "bo", text: "opened" }
+  source = summarize([ann_opened, ann_closed, bo_opened], chunk_size: 3)
 
-  var source = Tally.new()
-  source.add_all([opened, closed, other])
-
-  // The copy was read in two chunks. Join them in the order of the chunks.
-  var copied = Tally.new(), second_chunk = Tally.new()
-  copied.add_all([opened, other])
-  second_chunk.add(closed)
-  copied.join(second_chunk)
-
-  comparison = streamprint.compare(source.summary(), copied.summary())
-  Console.print("{comparison}")  // order differs; contents and key order probably match
-
-  if comparison.key_order is some(:differs(buckets)) { Log.line("check buckets {buckets}") }
+  check("faithful", source, [ann_opened, ann_closed, bo_opened])
+  check("interleaved", source, [ann_opened, bo_opened, ann_closed])
+  check("swapped", source, [ann_closed, ann_opened, bo_opened])
+  check("one lost", source, [ann_opened, ann_closed])
 }
+```
+```text
+faithful: contents and order probably match
+interleaved: order differs; contents and key order probably match
+swapped: key order differs in bucket 163; contents probably match
+one lost: contents differ in bucket 141
 ```
 
 demo/main.stet is a longer example, which hashes real records and traces each accident to its key.

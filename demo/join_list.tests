@@ -1,10 +1,12 @@
 import system { FakeLog, FakeStdout }
 import ../test/helpers { tally_of }
+import ../tests/readme { is_shown_as_output }
 
 test "every record is counted" {
   var stdout = FakeStdout.new()
   code = with Console = edit stdout, Log = FakeLog.new() { main() }
   expect code == 0 and stdout.out.utf8_lossy() == "400000 records\n"
+  expect is_shown_as_output(stdout.out)
 }
 
 test "a list with any settings joins to the summary of one pass" (chunks: List<List<Record>>) {

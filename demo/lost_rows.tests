@@ -1,9 +1,10 @@
 import system { FakeLog, FakeStdout }
+import ../tests/readme { is_shown_as_output }
 
 test "the lost rows are found from the two summaries" {
   var stdout = FakeStdout.new()
   code = with Console = edit stdout, Log = FakeLog.new() { main() }
-  expect code == 0
+  expect code == 0 and is_shown_as_output(stdout.out)
   expect stdout.out.utf8_lossy().lines() == [
     "contents differ in buckets 1, 39",
     "records, probably:",
