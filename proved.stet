@@ -189,7 +189,7 @@ pub fn no_silence(a: Reading, b: Reading) -> Comparison {
       result.contents.lists(bucket_for(slip.first.key, bucket_count))
     }
   } by {
-    streams.change_shows(slip, x, y, bucket_count)
+    streams.change_shows(slip, x, y, bucket_count)  // The sum of that bucket has to change.
   }
 
   // If it's one swap of neighbors, `order` differs, and if they have the same key, `key_order`
