@@ -5,14 +5,15 @@ import ./record { Record }
 import ./residue { Residue }
 import ./streams { Stream, fits_limit }
 
-// The only change of state is from `tracking` to `past_limit`.
+// The only change of state is from `tracking` to `past_limit`. With `tracking` listed first, adding
+// a record takes about two more instructions.
 pub type KeyTracking =
+  // The tally was started without key order, and has no limit.
+  | never_tracked
   // Every key so far is in the table. The limit may be `no_key_limit`.
   | tracking(KeyTable, KeyLimit)
   // There were more keys than this limit, so the table was dropped.
   | past_limit(KeyLimit)
-  // The tally was started without key order, and has no limit.
-  | never_tracked
 
 pub fn KeyTracking.limit(self) -> KeyLimit {
   match self {
